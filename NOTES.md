@@ -1,0 +1,22 @@
+# Notes
+
+## Open questions about the spec
+SPEC.md is a brief, so these were decided here. Each would change the bits if it were decided
+another way.
+
+- **Who supplies the padding?** The user does, through the modes: padding is an end code, or latches
+  that carry no text. It then costs no bits, so a text of 40 bits fits a container of 40. The price
+  is that a scheme is refused if a message could stay in a mode that has neither.
+- **Where does a counted segment lead?** Back to the mode that opened it, as a shift does.
+- **Can a count's width depend on the container,** as it does in a QR code? Not within one scheme.
+  Make a scheme for each class of sizes, and try them from the smallest.
+
+## Rules that must always hold
+1. No other sequence of my modes encodes my text in fewer bits.
+2. Decoding gives me back exactly the text that I encoded.
+3. Padding never turns into characters, however much or little of it there is.
+4. If no mode has one of my characters, I'm told where the first such character is. My text is
+   never refused if my modes can spell it.
+5. I get the smallest container that holds my text, and am refused only if none does.
+6. The explanation is of the bits that I got: its segments spell my text, and their bits add up.
+7. Damaged bits never crash or hang the decoder.
