@@ -1,0 +1,12 @@
+test "a short group takes the fewest bits that hold it" {
+  numeric = Mode {
+    name: "numeric",
+    width: 10,
+    alphabet: "0123456789",
+    group_size: 3,
+    end_code: 1023,
+  }
+
+  table = compile([numeric])[0]
+  expect [0, 1, 2, 3].map(size => table.group_width(Size(size))) == [0, 4, 7, 10]
+}
