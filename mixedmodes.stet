@@ -3,6 +3,7 @@
 pub module
 
 import ./core/modes
+import ./core/planner { Path }
 import ./core/tables { Table }
 
 pub type Mode = modes.Mode
@@ -33,4 +34,44 @@ pub type Scheme { tables: List<Table> }
 // leave no way to pad a message.
 pub fn Scheme.new(declared: [Mode]) -> Scheme fails SchemeError {
   Scheme { tables: tables.compile(declared) }
+}
+
+// A character that the modes can't write. Its position counts characters, and its offset counts the
+// bytes of the text. Both start from 0.
+pub data Unencodable { character: Char, position: Size, offset: Size, reason: Reason }
+
+pub type Reason =
+  // It's the first character that's in no mode's alphabet.
+  | uncovered
+  // Every character is in some alphabet, but no path gets past this one. It may be left over from a
+  // group, or no switch may lead to its mode from there.
+  | no_path
+
+Unencodable is Shown {
+  fn text(self) -> Text {
+    place = "{modes.show_character(@character)} at position {@position}"
+    match @reason {
+      :uncovered => "no mode has {place}"
+      :no_path => "no sequence of modes gets past {place}"
+    }
+  }
+}
+
+// Returns the fewest bits that the modes can write a text in, without writing them.
+pub fn Scheme.bits_needed(self, text: Str) -> Int fails Unencodable {
+  @cheapest_path(text.char_list()).cost
+}
+
+fn Scheme.cheapest_path(self, text: [Char]) -> Path fails Unencodable {
+  uncovered = text.find_where(character => not @tables.any(table => table.digits.has(character)))
+  if uncovered is some(position) { fail Unencodable.at(text, position, :uncovered) }
+
+  planner.cheapest_path(@tables, text) catch stuck {
+    fail Unencodable.at(text, stuck.position, :no_path)
+  }
+}
+
+fn Unencodable.at(text: [Char], position: Size, reason: Reason) -> Unencodable {
+  offset = Text.from_chars(text[..position]).size
+  Unencodable { character: text[position], position, offset, reason }
 }

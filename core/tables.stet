@@ -115,3 +115,11 @@ pub fn Table.group_width(self, size: Size) -> Width {
 
   if size == @group_size { @width } else { @short_widths[size] }
 }
+
+// Returns the bits that this many characters take after a shift or a count: as many full groups as
+// they make, and then a short one.
+pub fn Table.run_width(self, size: Int) -> Int {
+  require size >= 0
+
+  size / @group_size * @width + @short_widths[size % @group_size]
+}
