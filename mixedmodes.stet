@@ -5,6 +5,7 @@ pub module
 import ./core/modes
 import ./core/planner { Path }
 import ./core/tables { Table }
+import ./core/writer
 
 pub type Mode = modes.Mode
 pub type Switch = modes.Switch
@@ -60,6 +61,24 @@ Unencodable is Shown {
 // Returns the fewest bits that the modes can write a text in, without writing them.
 pub fn Scheme.bits_needed(self, text: Str) -> Int fails Unencodable {
   @cheapest_path(text.char_list()).cost
+}
+
+// A text as bits, with the highest bit of each byte first.
+pub data Encoded {
+  // The text's bits, and then padding to the end of the last byte.
+  bytes: List<u8>,
+  // How many bits the text takes, without any padding.
+  bit_count: Int,
+}
+
+// Writes a text in the fewest bits, and pads those to a whole number of bytes.
+pub fn Scheme.encode(self, text: Str) -> Encoded fails Unencodable {
+  characters = text.char_list()
+  path = @cheapest_path(characters)
+  Encoded {
+    bytes: writer.write(@tables, characters, path.steps, path.cost.ceil_div(8)),
+    bit_count: path.cost,
+  }
 }
 
 fn Scheme.cheapest_path(self, text: [Char]) -> Path fails Unencodable {

@@ -103,3 +103,15 @@ pub fn random_text(seed: u64) -> Text {
 
   text
 }
+
+// Returns the bytes for a text of 0s and 1s, which may have spaces. A last byte that's short is
+// filled with zeros.
+pub fn bytes_of(digits: Str) -> List<u8> {
+  var bytes = List<u8>()
+  for i, digit in digits.replace(" ", "").bytes {
+    if i % 8 == 0 { bytes.push(0) }
+    if digit == '1' { bytes[i / 8] |= u8(0x80 >> (i % 8)) }
+  }
+
+  bytes
+}
