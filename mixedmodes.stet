@@ -2,8 +2,10 @@
 
 pub module
 
+import ./core/bits
 import ./core/modes
 import ./core/planner { Path }
+import ./core/reader
 import ./core/tables { Table }
 import ./core/writer
 
@@ -15,6 +17,8 @@ pub type FieldWidth = modes.FieldWidth
 pub type GroupSize = modes.GroupSize
 pub type SchemeError = modes.SchemeError
 pub type ModeProblem = modes.ModeProblem
+pub type Damaged = reader.Damaged
+pub type Damage = reader.Damage
 
 // A lasting switch: the words that follow belong to the mode `to`.
 pub fn latch(code: Code, to: Str) -> Switch { Switch { code, kind: :latch, to } }
@@ -79,6 +83,19 @@ pub fn Scheme.encode(self, text: Str) -> Encoded fails Unencodable {
     bytes: writer.write(@tables, characters, path.steps, path.cost.ceil_div(8)),
     bit_count: path.cost,
   }
+}
+
+// Returns the text that was encoded. There's no checksum, so damaged bits may give another text.
+pub fn Scheme.decode(self, bytes: [u8]) -> Text fails Damaged {
+  @decode_bits(bytes, 8 * bytes.size)
+}
+
+// Decodes just the first `bit_count` bits. Use it if you didn't keep all of the last byte, since
+// whatever has replaced its padding could be read as characters.
+pub fn Scheme.decode_bits(self, bytes: [u8], bit_count: Size) -> Text fails Damaged {
+  input = bits.from_bytes(bytes)
+  if bit_count > input.size { fail Damaged { position: input.size, reason: :truncated } }
+  Text.from_chars(reader.read(@tables, input[..bit_count]))
 }
 
 fn Scheme.cheapest_path(self, text: [Char]) -> Path fails Unencodable {

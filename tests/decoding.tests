@@ -1,0 +1,116 @@
+// Reading bits back, whether they're whole, padded, cut short or made up.
+
+import mixedmodes { Damaged, Mode, Scheme, counted }
+import ./samples { bytes_of, labels, qr, random_modes, random_text }
+
+test "a label with every kind of switch reads back" {
+  scheme = Scheme(labels())
+  text = "BIN 4217/é😀 fragile Glass 00#"
+  expect scheme.decode(scheme.encode(text).bytes) == text
+  expect scheme.decode([]) == ""
+}
+
+test "a real QR code's data is read, and its pad bytes are ignored" {
+  data_codewords: List<u8> = [32, 91, 11, 120, 209, 114, 220, 77, 67, 64, 236, 17, 236]
+  expect Scheme(qr()).decode(data_codewords) == "HELLO WORLD"
+}
+
+test "a text reads back with all, some or none of its padding" (seed: u64) {
+  scheme = Scheme(random_modes(seed))
+  for round in 0..5 {
+    text = random_text(seed +% u64(round))
+    encoded = scheme.encode(text) catch _ { continue }
+    expect encoded.bit_count == scheme.bits_needed(text)
+    expect encoded.bytes.size == encoded.bit_count.ceil_div(8)
+    expect scheme.decode(encoded.bytes) == text
+    for size in encoded.bit_count..=8 * encoded.bytes.size {
+      expect scheme.decode_bits(encoded.bytes, size) == text
+    }
+  }
+}
+
+test "the widest words and counts, and an alphabet of one" {
+  switches = [counted(0, to: "dots", count_width: 62)]
+  scheme = Scheme([
+    Mode {
+      name: "wide",
+      width: 62,
+      alphabet: "01",
+      group_size: 61,
+      switches,
+      end_code: (1 << 62) - 1,
+    },
+    Mode { name: "dots", width: 1, alphabet: ".", group_size: 62 },
+  ])
+
+  text = "1".repeat(61) + ".".repeat(130)
+  expect scheme.encode(text).bit_count == 62 + (62 + 62 + 2)
+  expect scheme.decode(scheme.encode(text).bytes) == text
+
+  // This count promises far more than there is.
+  expect scheme.decode(bytes_of("0".repeat(62) + "1".repeat(62))) fails Damaged {
+    position: 0,
+    reason: :truncated,
+  }
+}
+
+test "bits that stop in a character, a count or a segment are refused" {
+  scheme = Scheme(labels())
+  cut = each("000", "11101", "11110 01", "11110 010 001")
+  digits = "00000 {cut}".replace(" ", "")
+  expect scheme.decode_bits(bytes_of(digits), digits.size) fails Damaged {
+    position: 5,
+    reason: :truncated,
+  }
+}
+
+test "asking for more bits than there are is refused" {
+  expect Scheme(labels()).decode_bits([0], 10) fails Damaged { position: 8, reason: :truncated }
+}
+
+test "bits that mean nothing are refused" {
+  // A header that isn't declared, a group of 1000, and a last digit of 10.
+  digits = each("0011 0000", "0001 0000000011 1111101000", "0001 0000000001 1010")
+  expect Scheme(qr()).decode(bytes_of(digits)) fails Damaged { position: 0, reason: :unknown_word }
+
+  // A shift is followed by a character, and never by another code.
+  expect Scheme(labels()).decode(bytes_of("11011 00000 11011")) fails Damaged {
+    position: 5,
+    reason: :unknown_word,
+  }
+}
+
+test "damage is described with its position" {
+  expect "{Damaged { position: 5, reason: :truncated }}" == "the message is cut short after bit 5"
+  expect "{Damaged { position: 5, reason: :unknown_word }}"
+    == "the message has bits that mean nothing after bit 5"
+}
+
+test "an empty counted segment has no characters" {
+  expect Scheme(labels()).decode(bytes_of("11110 000 00001 111")) == "B"
+}
+
+// This takes the decoder as the meaning of the modes, so it shares nothing with the planner.
+test "no string of up to 10 bits says a text in fewer bits than the encoder does" (seed: u64) {
+  scheme = Scheme(random_modes(seed))
+  for size in 0..=10 {
+    for number in 0..1 << size {
+      bytes = u16(number << (16 - size)).be_bytes()
+      text = scheme.decode_bits(bytes, size) catch _ { continue }
+      expect scheme.bits_needed(text) <= size
+    }
+  }
+}
+
+test "any bytes are either refused, or a text that the modes can write" (
+  seed: u64,
+  bytes: List<u8>,
+) {
+  scheme = Scheme(random_modes(seed))
+  text = scheme.decode(bytes) catch damaged {
+    expect damaged.position < 8 * bytes.size
+    return
+  }
+
+  expect scheme.bits_needed(text) <= 8 * bytes.size
+}
