@@ -69,19 +69,46 @@ pub fn Scheme.bits_needed(self, text: Str) -> Int fails Unencodable {
 
 // A text as bits, with the highest bit of each byte first.
 pub data Encoded {
-  // The text's bits, and then padding to the end of the last byte.
+  // The text's bits, and then padding to the end of the container and of its last byte.
   bytes: List<u8>,
   // How many bits the text takes, without any padding.
   bit_count: Int,
+  // The container's size in bits.
+  capacity: Int,
 }
 
 // Writes a text in the fewest bits, and pads those to a whole number of bytes.
 pub fn Scheme.encode(self, text: Str) -> Encoded fails Unencodable {
   characters = text.char_list()
   path = @cheapest_path(characters)
+  @fill(characters, path, path.cost.round_up(8))
+}
+
+// The text takes more bits than any of the containers has.
+pub data TooLong { bits_needed: Int }
+
+TooLong is Shown {
+  fn text(self) -> Text {
+    "the text needs {@bits_needed.with_noun("bit")}, and no container is that large"
+  }
+}
+
+// Writes a text in the fewest bits, and pads those to fill the smallest container that holds them.
+// The capacities are in bits, and can be in any order.
+pub fn Scheme.encode_to_fit(self, text: Str, capacities: [Size]) -> Encoded
+    fails Unencodable | TooLong {
+  characters = text.char_list()
+  path = @cheapest_path(characters)
+  capacity = capacities.filter(size => size >= path.cost).min()
+    else fail TooLong { bits_needed: path.cost }
+  @fill(characters, path, capacity)
+}
+
+fn Scheme.fill(self, text: [Char], path: Path, capacity: Int) -> Encoded {
   Encoded {
-    bytes: writer.write(@tables, characters, path.steps, path.cost.ceil_div(8)),
+    bytes: writer.write(@tables, text, path.steps, capacity.ceil_div(8)),
     bit_count: path.cost,
+    capacity,
   }
 }
 

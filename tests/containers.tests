@@ -1,0 +1,77 @@
+// Choosing a container, and filling it.
+
+import mixedmodes { Mode, Scheme, TooLong, Unencodable, latch }
+import ./samples { bytes_of, labels, qr, random_modes, random_text }
+
+test "the smallest container that fits is chosen, in whatever order they're given" {
+  encoded = Scheme(labels()).encode_to_fit("ABC", [64, 8, 32, 14, 32])
+  expect encoded.bit_count == 15 and encoded.capacity == 32
+  expect encoded.bytes == bytes_of("00000 00001 00010 11111 000000000000")
+}
+
+test "a text can fill its container exactly, with no room for an end code" {
+  scheme = Scheme(labels())
+  encoded = scheme.encode_to_fit("ABCDEFGH", [39, 40, 41])
+  expect encoded.capacity == 40 and scheme.decode(encoded.bytes) == "ABCDEFGH"
+  expect scheme.encode_to_fit("", [8, 0]).bytes == []
+}
+
+test "a text that fits nowhere is refused, with the size that it needs" {
+  scheme = Scheme(labels())
+  expect scheme.encode_to_fit("ABC", [8, 14]) fails TooLong { bits_needed: 15 }
+  expect scheme.encode_to_fit("", []) fails TooLong { bits_needed: 0 }
+  expect "{TooLong { bits_needed: 15 }}" == "the text needs 15 bits, and no container is that large"
+  expect scheme.encode_to_fit("AB?", [8]) fails Unencodable { position: 2, .. }
+}
+
+test "a text that ends in the character whose word is all zeros isn't lengthened or cut" {
+  scheme = Scheme(labels())
+  text = "A".repeat(each(0..10))
+  expect scheme.decode(scheme.encode_to_fit(text, [48]).bytes) == text
+}
+
+test "padding latches to a mode that has an end code" {
+  expect Scheme(labels()).encode_to_fit("a", [32]).bytes
+    == bytes_of("11011 00001 11111 1100100 11111 00000")
+}
+
+test "with no end code anywhere, padding is latches all the way" {
+  scheme = Scheme([
+    Mode { name: "letters", width: 2, alphabet: "abc", switches: [latch(3, to: "figures")] },
+    Mode { name: "figures", width: 3, alphabet: "1234567", switches: [latch(2, to: "letters")] },
+  ])
+
+  encoded = scheme.encode_to_fit("b", [13])
+  expect encoded.bytes == bytes_of("01 11 010 11 010 11 01")
+  expect scheme.decode(encoded.bytes) == "b"
+}
+
+test "the capacities of a version 1 QR code, at its lowest error correction" {
+  (character, most) = each(("7", 41), ("Q", 25), ("q", 17))
+  scheme = Scheme(qr())
+  expect scheme.encode_to_fit(character.repeat(most), [152, 272]).capacity == 152
+  expect scheme.encode_to_fit(character.repeat(most + 1), [152, 272]).capacity == 272
+}
+
+test "any container gives back the text, and no smaller one would do" (seed: u64, sizes: List<u8>) {
+  scheme = Scheme(random_modes(seed))
+  capacities = sizes.map(size => Size(size))
+  for round in 0..5 {
+    text = random_text(seed +% u64(round))
+    needed = scheme.bits_needed(text) catch _ { continue }
+    if capacities.all(size => size < needed) {
+      expect scheme.encode_to_fit(text, capacities) fails TooLong(problem)
+        and problem.bits_needed == needed
+      continue
+    }
+
+    encoded = scheme.encode_to_fit(text, capacities)
+    expect encoded.bit_count == needed and needed <= encoded.capacity
+    expect capacities.has(encoded.capacity)
+    expect not capacities.any(size => needed <= size < encoded.capacity)
+    expect encoded.bytes.size == encoded.capacity.ceil_div(8)
+    for size in needed..=8 * encoded.bytes.size {
+      expect scheme.decode_bits(encoded.bytes, size) == text
+    }
+  }
+}
