@@ -6,6 +6,7 @@ import ./core/bits
 import ./core/modes
 import ./core/planner { Path }
 import ./core/reader
+import ./core/segments
 import ./core/tables { Table }
 import ./core/writer
 
@@ -17,6 +18,8 @@ pub type FieldWidth = modes.FieldWidth
 pub type GroupSize = modes.GroupSize
 pub type SchemeError = modes.SchemeError
 pub type ModeProblem = modes.ModeProblem
+pub type Segment = segments.Segment
+pub type Entry = segments.Entry
 pub type Damaged = reader.Damaged
 pub type Damage = reader.Damage
 
@@ -75,6 +78,14 @@ pub data Encoded {
   bit_count: Int,
   // The container's size in bits.
   capacity: Int,
+  // The path that was chosen, in order.
+  segments: List<Segment>,
+}
+
+// Returns a table of the segments for a person to read, and then a line of totals.
+pub fn Encoded.explain(self) -> Text {
+  padding = @capacity - @bit_count
+  "{segments.format(@segments)}{@bit_count.with_noun("bit")} + {padding} of padding = {@capacity}"
 }
 
 // Writes a text in the fewest bits, and pads those to a whole number of bytes.
@@ -109,6 +120,7 @@ fn Scheme.fill(self, text: [Char], path: Path, capacity: Int) -> Encoded {
     bytes: writer.write(@tables, text, path.steps, capacity.ceil_div(8)),
     bit_count: path.cost,
     capacity,
+    segments: segments.of_path(@tables, text, path.steps),
   }
 }
 

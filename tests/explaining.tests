@@ -1,0 +1,52 @@
+// The segments that are reported, and that they're the ones in the bits.
+
+import mixedmodes { Scheme, Segment }
+import ./samples { labels, qr, random_modes, random_text }
+
+test "each kind of segment is explained" {
+  expect Scheme(labels()).encode_to_fit("BIN#A4217/é😀 ofX", [64, 128]).explain() == """
+    at  mode    entry    switch bits  text bits  text
+     0  upper   current            0         15  "BIN"
+     3  signs   shift              5          3  "#"
+     4  upper   current            0          5  "A"
+     5  digits  latch              5         14  "4217"
+     9  upper   latch              7          0  ""
+     9  signs   counted            8          9  "/é😀"
+    12  lower   latch              5         15  " of"
+    15  upper   shift              5          5  "X"
+    101 bits + 27 of padding = 128
+    """
+}
+
+test "an empty text has no segments" { expect Scheme(labels()).encode("").segments == [] }
+
+test "a character that can't be printed doesn't break the table" {
+  expect Scheme(qr()).encode("a\n").explain() == """
+    at  mode  entry    switch bits  text bits  text
+     0  byte  counted           12         16  "a\\n"
+    28 bits + 4 of padding = 32
+    """
+}
+
+test "the bits up to the end of each segment decode to the text up to there" (seed: u64) {
+  modes = random_modes(seed)
+  scheme = Scheme(modes)
+  for round in 0..5 {
+    text = random_text(seed +% u64(round))
+    encoded = scheme.encode(text) catch _ { continue }
+    var so_far = "", bit_count = 0, lasting = modes[0].name
+    for segment in encoded.segments {
+      expect segment.position == so_far.char_count()
+      mode = modes.first_where(declared => declared.name == segment.mode) else panic("no such mode")
+      expect segment.text.char_list().all(character => mode.alphabet.char_list().has(character))
+      if segment.entry is :latch { lasting = segment.mode }
+      if segment.entry is :current { expect segment.mode == lasting and segment.switch_bits == 0 }
+
+      so_far.add(segment.text)
+      bit_count += segment.switch_bits + segment.text_bits
+      expect scheme.decode_bits(encoded.bytes, bit_count) == so_far
+    }
+
+    expect so_far == text and bit_count == encoded.bit_count
+  }
+}
