@@ -27,6 +27,8 @@ fn step_over(codes: [Code], value: Int) -> Int {
 
 // Returns the group of this size that a number stands for, or none if it stands for no group.
 pub fn from_number(table: Table, number: Int, size: Size) -> List<Char>? {
+  require number >= 0
+
   var value = number
   if size == table.group_size {
     if table.codes.has(number) { return none }
