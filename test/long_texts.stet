@@ -1,0 +1,43 @@
+// Packs texts that are far longer than a label, and prints how long each takes.
+
+import mixedmodes { Mode, Scheme, counted, latch }
+
+data Wrong { what: Text }
+
+// The modes of the largest QR codes. Their long counts are the planner's worst case, since it tries
+// every length of segment at every position.
+fn large_qr() -> Scheme {
+  switches = [
+    counted(1, to: "numeric", count_width: 14),
+    counted(2, to: "alphanumeric", count_width: 13),
+    counted(4, to: "byte", count_width: 16),
+  ]
+
+  capitals = "0123456789ABCDEFGHIJKLMNOPQRSTUVWXYZ $%*+-./:"
+  Scheme([
+    Mode { name: "header", width: 4, switches, end_code: 0 },
+    Mode { name: "numeric", width: 10, alphabet: "0123456789", group_size: 3 },
+    Mode { name: "alphanumeric", width: 11, alphabet: capitals, group_size: 2 },
+    Mode { name: "byte", width: 8, alphabet: Text.from_latin1(List.filled_by(256, i => u8(i))) },
+  ])
+}
+
+fn teleprinter() -> Scheme {
+  Scheme([
+    Mode { name: "letters", width: 3, alphabet: "ABCDEFG", switches: [latch(7, to: "figures")] },
+    Mode { name: "figures", width: 3, alphabet: "1234567", switches: [latch(7, to: "letters")] },
+  ])
+}
+
+fn check(what: Str, scheme: Scheme, text: Str, capacity: Size) {
+  start = Clock.monotonic()
+  encoded = scheme.encode_to_fit(text, [capacity - 1, capacity, capacity + 1])
+  if encoded.capacity != capacity or scheme.decode(encoded.bytes) != text { fail Wrong { what } }
+  Console.print("{what}: {Clock.monotonic() - start}")
+}
+
+fn main() {
+  // The standard gives 7,089 digits as the most that fit in the 23,648 bits of version 40.
+  check("the fullest QR code", large_qr(), "7".repeat(7089), 23_648)
+  check("a million characters", teleprinter(), "AB12".repeat(250_000), 3 * (1_500_000 - 1))
+}
