@@ -37,10 +37,14 @@ pub fn counted(code: Code, to: Str, count_width: FieldWidth) -> Switch {
 
 // A set of modes that has been checked. Make it once, and use it for any number of texts.
 pub type Scheme { tables: List<Table> }
+  claim tables.is_sound(@tables)
 
 // A message starts in the first of the modes. This fails if they could be read in two ways, or
 // leave no way to pad a message.
 pub fn Scheme.new(declared: [Mode]) -> Scheme fails SchemeError {
+  // What's proved of the tables is true of the modes that were declared.
+  claim if succeeds { tables.stand_for(result.tables, declared) }
+
   Scheme { tables: tables.compile(declared) }
 }
 

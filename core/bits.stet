@@ -35,6 +35,11 @@ pub fn from_bytes(bytes: [u8]) -> List<Bool> {
 // Returns the fewest bits that can tell this many values apart.
 pub fn width_for(value_count: Int) -> Width {
   require value_count <= 1 << max_width
+  claim is_least_width(result, value_count)
 
   if value_count <= 1 { 0 } else { (value_count - 1).bit_width() }
+}
+
+pub spec fn is_least_width(width: Width, value_count: Int) -> Bool {
+  value_count <= 1 << width and (width == 0 or value_count > 1 << (width - 1))
 }

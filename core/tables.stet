@@ -20,39 +20,70 @@ pub type Table {
   // The width of a group that's short, for each number of characters below `group_size`.
   short_widths: List<Width>,
 }
+  claim is_numbering(@digits, @alphabet)
+  claim @short_widths.size == @group_size
+  // A short group has the fewest bits that give each possible group a number.
+  claim every size, width in @short_widths {
+    bits.is_least_width(width, @alphabet.size.power(size))
+  }
+  // No word has two meanings, and there are enough of them.
+  claim is_ascending(@codes) and every code in @codes { code < 1 << @width }
+  claim are_distinct(@links, @end_code) and lists_codes(@codes, @links, @end_code)
+  claim @alphabet.size.power(@group_size) + @codes.size <= 1 << @width
 
 // Returns a table for each mode, in the same order. A message starts in the first.
 pub fn compile(modes: [Mode]) -> List<Table> fails SchemeError {
+  claim if succeeds { is_sound(result) and stand_for(result, modes) }
+
   if modes.is_empty() { fail :no_modes }
 
   var positions = Map<Text, Size>()
   for position, mode in modes {
+    invariant every name, at in positions { at < position and modes[at].name == name }
+
     if positions.put(mode.name, position) is not none { fail :repeated_name(mode.name) }
   }
 
   var tables = List<Table>()
-  for mode in modes {
+  for position, mode in modes {
+    invariant tables.size == position
+    invariant every i, table in tables { table.stands_for(modes[i], modes) }
+
     tables.push(Table.new(mode, positions) catch problem { fail :in_mode(mode.name, problem) })
   }
 
-  // A message can only stop in the first mode, or in one that a latch leads to.
   require_padding(tables[0])
-  for table in tables {
-    for link in table.links {
-      if link.kind is :latch { require_padding(tables[link.target]) }
-    }
+  for position, table in tables {
+    invariant every i in 0..position { tables[i].latches_can_pad(tables) }
+
+    require_padding_after_latches(table, tables)
   }
 
   tables
 }
 
+// A message can only stop in the first mode, or in one that a latch leads to.
+fn require_padding_after_latches(table: Table, tables: [Table]) fails SchemeError {
+  claim if succeeds { table.latches_can_pad(tables) }
+
+  for link in table.links {
+    if link.kind is :latch { require_padding(tables[link.target]) }
+  }
+}
+
 fn require_padding(table: Table) fails SchemeError {
+  claim succeeds == table.can_pad()
+
   if table.end_code is none and table.first_latch() is none {
     fail :in_mode(table.name, :no_padding)
   }
 }
 
 fn Table.new(mode: Mode, positions: Map<Text, Size>) -> Table fails ModeProblem {
+  claim if succeeds {
+    result.has_shape_of(mode) and are_resolved(result.links, mode, positions)
+  }
+
   alphabet = mode.alphabet.char_list()
   digits = number_characters(alphabet)
   links = resolve_switches(mode, positions)
@@ -75,8 +106,12 @@ fn Table.new(mode: Mode, positions: Map<Text, Size>) -> Table fails ModeProblem 
 }
 
 fn number_characters(alphabet: [Char]) -> Map<Char, Size> fails ModeProblem {
+  claim if succeeds { is_numbering(result, alphabet) }
+
   var digits = Map<Char, Size>()
   for digit, character in alphabet {
+    invariant is_numbering(digits, alphabet[..digit])
+
     if digits.put(character, digit) is not none { fail :repeated_character(character) }
   }
 
@@ -84,6 +119,8 @@ fn number_characters(alphabet: [Char]) -> Map<Char, Size> fails ModeProblem {
 }
 
 fn resolve_switches(mode: Mode, positions: Map<Text, Size>) -> List<Link> fails ModeProblem {
+  claim if succeeds { are_resolved(result, mode, positions) }
+
   var links = List<Link>()
   for switch in mode.switches {
     target = positions.get(switch.to) else fail :unknown_mode(switch.to)
@@ -94,6 +131,14 @@ fn resolve_switches(mode: Mode, positions: Map<Text, Size>) -> List<Link> fails 
 }
 
 fn sorted_codes(links: [Link], end_code: Code?, width: FieldWidth) -> List<Code> fails ModeProblem {
+  claim if succeeds {
+    is_ascending(result) and every code in result { code < 1 << width }
+  }
+
+  claim if succeeds {
+    are_distinct(links, end_code) and lists_codes(result, links, end_code)
+  }
+
   var codes: List<Code> = links.map(link => link.code)
   if end_code is some(code) { codes.push(code) }
   codes.sort()
@@ -112,6 +157,7 @@ pub fn Table.first_latch(self) -> Link? { @links.first_where(link => link.kind i
 // one takes the fewest bits that can hold it.
 pub fn Table.group_width(self, size: Size) -> Width {
   require size <= @group_size
+  claim result == @group_bits(size)
 
   if size == @group_size { @width } else { @short_widths[size] }
 }
@@ -120,6 +166,97 @@ pub fn Table.group_width(self, size: Size) -> Width {
 // they make, and then a short one.
 pub fn Table.run_width(self, size: Int) -> Int {
   require size >= 0
+  claim result == @run_bits(size)
 
   size / @group_size * @width + @short_widths[size % @group_size]
+}
+
+// ## What the claims are written in
+
+// There's a mode to start in, every switch leads to a mode, and a message can be padded wherever it
+// stops.
+pub spec fn is_sound(tables: [Table]) -> Bool {
+  tables.size > 0 and tables[0].can_pad() and every table in tables {
+    table.latches_can_pad(tables) and every link in table.links { link.target < tables.size }
+  }
+}
+
+spec fn Table.latches_can_pad(self, tables: [Table]) -> Bool {
+  every link in @links {
+    if link.kind is :latch { link.target < tables.size and tables[link.target].can_pad() }
+  }
+}
+
+pub spec fn Table.can_pad(self) -> Bool {
+  @end_code is not none or any link in @links { link.kind is :latch }
+}
+
+// The tables say just what the user declared.
+pub spec fn stand_for(tables: [Table], modes: [Mode]) -> Bool {
+  tables.size == modes.size and every i, table in tables { table.stands_for(modes[i], modes) }
+}
+
+spec fn Table.stands_for(self, mode: Mode, modes: [Mode]) -> Bool {
+  @has_shape_of(mode) and every i, link in @links {
+    link.target < modes.size and modes[link.target].name == mode.switches[i].to
+  }
+}
+
+spec fn Table.has_shape_of(self, mode: Mode) -> Bool {
+  @name == mode.name
+    and @width == mode.width
+    and @alphabet.map(character => Int(u32(character))) == utf8_chars(mode.alphabet)
+    and @group_size == mode.group_size
+    and @end_code == mode.end_code
+    and @links.size == mode.switches.size
+    and every i, link in @links {
+      link.code == mode.switches[i].code and link.kind == mode.switches[i].kind
+    }
+}
+
+spec fn are_resolved(links: [Link], mode: Mode, positions: Map<Text, Size>) -> Bool {
+  links.size == mode.switches.size and every i, switch in mode.switches {
+    links[i].code == switch.code
+      and links[i].kind == switch.kind
+      and positions.get(switch.to) == links[i].target
+  }
+}
+
+spec fn is_numbering(digits: Map<Char, Size>, alphabet: [Char]) -> Bool {
+  (every digit, character in alphabet { digits.get(character) == digit })
+    and every character, digit in digits { alphabet.get(digit) == character }
+}
+
+pub spec fn is_ascending(codes: [Code]) -> Bool {
+  every j in 0..codes.size {
+    every i in 0..j { codes[i] < codes[j] }
+  }
+}
+
+spec fn are_distinct(links: [Link], end_code: Code?) -> Bool {
+  every j, link in links {
+    end_code != link.code and every i in 0..j { links[i].code != link.code }
+  }
+}
+
+spec fn lists_codes(codes: [Code], links: [Link], end_code: Code?) -> Bool {
+  (every link in links { codes.has(link.code) }) and if end_code is some(code) { codes.has(code) }
+}
+
+pub spec fn Table.group_bits(self, size: Int) -> Int {
+  claim 0 <= result <= bits.max_width
+
+  if 0 <= size < @group_size { @short_widths[size] } else { @width }
+}
+
+// The bits of a run of characters, counted a group at a time.
+pub spec fn Table.run_bits(self, size: Int) -> Int {
+  decreases size
+  claim result >= 0
+  claim if size >= 0 {
+    result == size / @group_size * @width + @group_bits(size % @group_size)
+  }
+
+  if size <= 0 { return 0 }
+  if size < @group_size { @group_bits(size) } else { @width + @run_bits(size - @group_size) }
 }
