@@ -4,8 +4,10 @@
 // each mode. Only a latch changes the mode, and only a latch stays at the same position. So a row
 // is first filled from earlier rows, one mode at a time, and then its latches are followed.
 
-import ./steps { Step, longest_run }
-import ./tables { Table }
+part planner_proof
+
+import ./steps { Step, covers, is_path, longest_run, mode_after, path_bits, position_after, spells }
+import ./tables { Link, Table, is_sound }
 
 pub data Path { steps: List<Step>, cost: Int }
 
@@ -18,47 +20,82 @@ data Arrival { cost: Int, step: Step? }
 // An item for each mode, which is none if no path arrives in it.
 type Row = List<Arrival?>
 
+// It has the rows that are finished, so the next row's position is `rows.size`.
+type Search { tables: [Table], text: [Char], rows: List<Row> }
+
 pub fn cheapest_path(tables: [Table], text: [Char]) -> Path fails Stuck {
-  rows = fill_rows(tables, text)
-  mode = cheapest_mode(rows[text.size]) else fail Stuck { position: last_reached(rows) }
-  trace_back(rows, mode)
-}
-
-fn fill_rows(tables: [Table], text: [Char]) -> List<Row> {
-  var first: Row = List.filled(tables.size, none)
-  first[0] = Arrival { cost: 0, step: none }
-  follow_latches(tables, edit first, 0)
-
-  // For each mode, how many of the latest characters are all in its alphabet.
-  var covered = List.filled(tables.size, Size(0))
-  var rows: List<Row> = [first]
-  for character in text {
-    covered = List.filled_by(tables.size, mode => {
-      if tables[mode].digits.has(character) { covered[mode] + 1 } else { 0 }
-    })
-
-    var row = List.filled_by(tables.size, mode => cheapest_arrival(tables, rows, covered, mode))
-    follow_latches(tables, edit row, rows.size)
-    rows.push(row)
+  proved require is_sound(tables)
+  claim if succeeds {
+    spells(tables, text, result.steps) and result.cost == path_bits(tables, result.steps)
   }
 
-  rows
+  // If there's any path then one is found, and no other has fewer bits.
+  claim every other: List<Step> {
+    if spells(tables, text, other) { succeeds and result.cost <= path_bits(tables, other) }
+  }
+
+  claim if fails stuck {
+    stuck.position < text.size and every other: List<Step> {
+      if is_path(tables, text, other) { position_after(other, other.size) <= stuck.position }
+    }
+  }
+
+  var search = Search { tables, text, rows: [] }
+  search.fill_rows()
+  proof no_path_is_cheaper(tables, text, search.rows)
+  mode = cheapest_mode(search.rows[text.size]) else fail Stuck { position: search.last_reached() }
+  search.trace_back(mode)
+}
+
+fn Search.fill_rows(edit self) {
+  proved require is_sound(@tables), @rows.is_empty()
+  claim @rows.size == @text.size + 1 and is_filled(@tables, @text, @rows)
+
+  var first: Row = List.filled(@tables.size, none)
+  first[0] = Arrival { cost: 0, step: none }
+  @follow_latches(edit first)
+  @rows.push(first)
+
+  // For each mode, how many of the latest characters are all in its alphabet.
+  var covered = List.filled(@tables.size, Size(0))
+  for position in 0..@text.size {
+    invariant @rows.size == position + 1 and is_filled(@tables, @text, @rows)
+    invariant @counts_covered(covered, position)
+
+    covered = List.filled_by(@tables.size, mode => {
+      if @tables[mode].digits.has(@text[position]) { covered[mode] + 1 } else { 0 }
+    })
+
+    var row = List.filled_by(@tables.size, mode => @cheapest_arrival(mode, covered))
+    @follow_latches(edit row)
+    proof add_row(@tables, @text, @rows, row)
+    @rows.push(row)
+  }
 }
 
 // Tries each step that has characters, and that ends in this mode at the next row's position.
-fn cheapest_arrival(tables: [Table], rows: [Row], covered: [Size], mode: Size) -> Arrival? {
-  table = tables[mode]
-  end = rows.size
+fn Search.cheapest_arrival(self, mode: Size, covered: [Size]) -> Arrival? {
+  proved require is_sound(@tables), mode < @tables.size, @counts_covered(covered, @rows.size)
+  claim @is_real_arrival(result, mode) and @has_tried(result, mode, @tables[mode].links)
+
+  table = @tables[mode]
+  end = @rows.size
   var best: Arrival? = none
   if covered[mode] >= table.group_size {
     step = Step { mode, link: none, start: end - table.group_size, end }
-    _ = improve(edit best, rows[step.start][mode], step, tables)
+    _ = @improve(edit best, @rows[step.start][mode], step)
   }
 
-  for link in table.links {
+  for i, link in table.links {
+    invariant @is_real_arrival(best, mode) and @has_tried(best, mode, table.links[..i])
+
+    spec earlier = best
     longest = min(covered[link.target], longest_run(link.kind))
     for start in end - longest..end {
-      _ = improve(edit best, rows[start][mode], Step { mode, link, start, end }, tables)
+      invariant @is_real_arrival(best, mode) and is_no_worse(best, earlier, 0)
+      invariant @has_tried_starts(best, mode, link, end - longest, start)
+
+      _ = @improve(edit best, @rows[start][mode], Step { mode, link, start, end })
     }
   }
 
@@ -66,33 +103,73 @@ fn cheapest_arrival(tables: [Table], rows: [Row], covered: [Size], mode: Size) -
 }
 
 // A mode may be cheapest to reach by several latches in a row, so this repeats until none helps.
-fn follow_latches(tables: [Table], edit row: Row, position: Size) {
+fn Search.follow_latches(self, edit row: Row) {
+  proved require is_sound(@tables), @rows.size <= @text.size, @is_real_next_row(row)
+  claim @is_real_next_row(row) and has_only_improved(row, old row)
+  claim has_followed_latches(row, @tables)
+
   var has_improved = true
   while has_improved {
+    invariant @is_real_next_row(row) and has_only_improved(row, old row)
+    invariant has_improved or has_followed_latches(row, @tables)
+
     has_improved = false
-    for mode, table in tables {
-      for link in table.links {
-        if link.kind is not :latch { continue }
-        step = Step { mode, link, start: position, end: position }
-        before = row[mode]
-        if improve(edit row[link.target], before, step, tables) { has_improved = true }
-      }
+    for mode in 0..@tables.size {
+      invariant @is_real_next_row(row) and has_only_improved(row, old row)
+      invariant has_improved or has_followed_latches(row, @tables[..mode])
+
+      if @follow_latches_from(edit row, mode) { has_improved = true }
     }
   }
 }
 
+// Says whether any of this mode's latches improved the row.
+fn Search.follow_latches_from(self, edit row: Row, mode: Size) -> Bool {
+  proved require is_sound(@tables), @rows.size <= @text.size, @is_real_next_row(row)
+  claim @is_real_next_row(row) and has_only_improved(row, old row)
+  claim result
+    or (row == old row and follows_latches(row, mode, @tables[mode].width, @tables[mode].links))
+
+  table = @tables[mode]
+  var has_improved = false
+  for i, link in table.links {
+    invariant @is_real_next_row(row) and has_only_improved(row, old row)
+    invariant has_improved
+      or (row == old row and follows_latches(row, mode, table.width, table.links[..i]))
+
+    if link.kind is not :latch { continue }
+    step = Step { mode, link, start: @rows.size, end: @rows.size }
+    before = row[mode]
+    if @improve(edit row[link.target], before, step) { has_improved = true }
+  }
+
+  has_improved
+}
+
 // Replaces `best` if it's cheaper to take `step` after `before`, and says whether it was.
-fn improve(edit best: Arrival?, before: Arrival?, step: Step, tables: [Table]) -> Bool {
+fn Search.improve(self, edit best: Arrival?, before: Arrival?, step: Step) -> Bool {
   so_far = before else return false
-  cost = so_far.cost + step.cost(tables)
+  cost = so_far.cost + step.cost(@tables)
   if best is some(rival) and rival.cost <= cost { return false }
   best = Arrival { cost, step }
   true
 }
 
 fn cheapest_mode(row: Row) -> Size? {
+  claim if result is some(mode) { in_row(row, mode) is not none }
+  claim every arrival in row {
+    if arrival is some(other) {
+      result is some(mode) and arrives_within(row[mode], other.cost)
+    }
+  }
+
   var best: Size? = none, lowest = 0
   for mode, arrival in row {
+    invariant if best is some(at) { in_row(row, at) is some(found) and found.cost == lowest }
+    invariant every i in 0..mode {
+      if row[i] is some(other) { best is not none and lowest <= other.cost }
+    }
+
     if arrival is some(found) and (best is none or found.cost < lowest) {
       (best, lowest) = (mode, found.cost)
     }
@@ -101,23 +178,30 @@ fn cheapest_mode(row: Row) -> Size? {
   best
 }
 
-fn last_reached(rows: [Row]) -> Size {
-  rows.find_last_where(row => row.any(arrival => arrival is not none))
+fn Search.last_reached(self) -> Size {
+  @rows.find_last_where(row => row.any(arrival => arrival is not none))
     else panic("the empty path arrives in the first row")
 }
 
-fn trace_back(rows: [Row], mode: Size) -> Path {
-  last = arrival_at(rows, rows.size - 1, mode)
-  var steps = List<Step>(), arrival = last
-  while arrival.step is some(step) {
+fn Search.trace_back(self, last_mode: Size) -> Path {
+  proved require is_filled(@tables, @text, @rows), @rows.size == @text.size + 1
+  claim spells(@tables, @text, result.steps) and path_bits(@tables, result.steps) <= result.cost
+  claim cell(@rows, @text.size, last_mode) is some(found) and found.cost == result.cost
+
+  var steps = List<Step>(), position = @text.size, mode = last_mode
+  cost = @arrival_at(position, mode).cost
+  while @arrival_at(position, mode).step is some(step) {
+    invariant arrives_within(cell(@rows, position, mode), cost - path_bits(@tables, steps))
+    invariant leads_back_to(@tables, @text, steps, position, mode)
+
     steps.push(step)
-    arrival = arrival_at(rows, step.start, step.mode)
+    (position, mode) = (step.start, step.mode)
   }
 
   steps.reverse()
-  Path { steps, cost: last.cost }
+  Path { steps, cost }
 }
 
-fn arrival_at(rows: [Row], position: Size, mode: Size) -> Arrival {
-  rows[position][mode] else panic("a step only starts where a path has arrived")
+fn Search.arrival_at(self, position: Size, mode: Size) -> Arrival {
+  @rows[position][mode] else panic("a step only starts where a path has arrived")
 }

@@ -14,6 +14,8 @@ pub fn Step.next_mode(self) -> Size {
 }
 
 pub fn Step.cost(self, tables: [Table]) -> Int {
+  claim if @is_declared(tables) { result == @bit_count(tables) }
+
   word = tables[@mode].width
   link = @link else return word
   word + count_width(link.kind) + tables[link.target].run_width(@end - @start)
@@ -33,5 +35,71 @@ pub fn longest_run(kind: SwitchKind) -> Int {
     :latch => 0
     :shift => 1
     :counted(width) => (1 << width) - 1
+  }
+}
+
+// ## What the claims are written in
+
+// The steps are a way to write the whole text.
+pub spec fn spells(tables: [Table], text: [Char], path: [Step]) -> Bool {
+  is_path(tables, text, path) and position_after(path, path.size) == text.size
+}
+
+// The steps begin at the start of the text in the first mode, and follow on from each other.
+pub spec fn is_path(tables: [Table], text: [Char], path: [Step]) -> Bool {
+  every i, step in path {
+    step.is_legal(tables, text)
+      and step.start == position_after(path, i)
+      and step.mode == mode_after(path, i)
+  }
+}
+
+pub spec fn position_after(path: [Step], count: Int) -> Int {
+  if 0 < count <= path.size { path[count - 1].end } else { 0 }
+}
+
+pub spec fn mode_after(path: [Step], count: Int) -> Int {
+  if 0 < count <= path.size { path[count - 1].next_mode() } else { 0 }
+}
+
+pub spec fn path_bits(tables: [Table], path: [Step]) -> Int {
+  path.sum(step => step.bit_count(tables))
+}
+
+pub spec fn Step.is_legal(self, tables: [Table], text: [Char]) -> Bool {
+  @is_declared(tables) and covers(tables[@text_mode()], text, @start, @end)
+}
+
+// The step's mode has such a word, and it allows this many characters.
+pub spec fn Step.is_declared(self, tables: [Table]) -> Bool {
+  if @mode >= tables.size { return false }
+  size = @end - @start
+  link = @link else return size == tables[@mode].group_size
+  tables[@mode].links.has(link) and link.target < tables.size and match link.kind {
+    :latch => size == 0
+    :shift => size == 1
+    :counted(width) => 0 <= size < 1 << width
+  }
+}
+
+// The mode whose alphabet the step's characters come from.
+pub spec fn Step.text_mode(self) -> Size {
+  if @link is some(link) { link.target } else { @mode }
+}
+
+pub spec fn covers(table: Table, text: [Char], start: Int, end: Int) -> Bool {
+  0 <= start <= end <= text.size and every i in start..end { table.digits.has(text[i]) }
+}
+
+pub spec fn Step.bit_count(self, tables: [Table]) -> Int {
+  claim result >= 0
+
+  if @mode >= tables.size or @text_mode() >= tables.size { return 0 }
+  word = tables[@mode].width
+  link = @link else return word
+  match link.kind {
+    :latch => word
+    :shift => word + tables[link.target].run_bits(1)
+    :counted(width) => word + width + tables[link.target].run_bits(@end - @start)
   }
 }

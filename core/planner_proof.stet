@@ -1,0 +1,181 @@
+// Why the planner's path is the cheapest.
+//
+// Two things hold of the rows. Each arrival is *real*: its last step is legal, and comes from
+// another arrival. And they're *settled*: no legal step from one arrival leads to a cheaper way to
+// another. So tracing back gives a path, and by induction on its steps no other path is cheaper.
+
+part of planner
+
+spec fn cell(rows: [Row], position: Int, mode: Int) -> Arrival? {
+  if 0 <= position < rows.size { in_row(rows[position], mode) } else { none }
+}
+
+spec fn in_row(row: [Arrival?], mode: Int) -> Arrival? {
+  if 0 <= mode < row.size { row[mode] } else { none }
+}
+
+spec fn arrives_within(arrival: Arrival?, limit: Int) -> Bool {
+  arrival is some(found) and found.cost <= limit
+}
+
+// Arriving by `best` costs no more than arriving by `before` and then paying `extra`.
+spec fn is_no_worse(best: Arrival?, before: Arrival?, extra: Int) -> Bool {
+  if before is some(found) { arrives_within(best, found.cost + extra) } else { true }
+}
+
+spec fn has_only_improved(row: [Arrival?], before: [Arrival?]) -> Bool {
+  row.size == before.size and every mode in 0..row.size { is_no_worse(row[mode], before[mode], 0) }
+}
+
+// This is about an arrival in `row`, which comes after `rows`.
+spec fn is_real(
+  tables: [Table],
+  text: [Char],
+  rows: [Row],
+  row: [Arrival?],
+  mode: Int,
+  arrival: Arrival?,
+) -> Bool {
+  found = arrival else return true
+  step = found.step else return rows.size == 0 and mode == 0 and found.cost == 0
+  before = if step.start == rows.size {
+    in_row(row, step.mode)
+  } else {
+    cell(rows, step.start, step.mode)
+  }
+
+  step.is_legal(tables, text)
+    and step.end == rows.size
+    and step.next_mode() == mode
+    and arrives_within(before, found.cost - step.bit_count(tables))
+}
+
+spec fn is_real_row(tables: [Table], text: [Char], rows: [Row], row: [Arrival?]) -> Bool {
+  row.size == tables.size
+    and every mode, arrival in row { is_real(tables, text, rows, row, mode, arrival) }
+}
+
+spec fn follows_latches(row: [Arrival?], mode: Int, width: Int, links: [Link]) -> Bool {
+  every link in links {
+    if link.kind is :latch {
+      is_no_worse(in_row(row, link.target), in_row(row, mode), width)
+    }
+  }
+}
+
+spec fn has_followed_latches(row: [Arrival?], tables: [Table]) -> Bool {
+  every mode, table in tables { follows_latches(row, mode, table.width, table.links) }
+}
+
+spec fn Search.is_real_next_row(self, row: Row) -> Bool { is_real_row(@tables, @text, @rows, row) }
+
+// This is about an arrival for the next row, which comes from an earlier one.
+spec fn Search.is_real_arrival(self, arrival: Arrival?, mode: Size) -> Bool {
+  is_real(@tables, @text, @rows, [], mode, arrival)
+}
+
+spec fn Search.beats(self, best: Arrival?, step: Step) -> Bool {
+  is_no_worse(best, cell(@rows, step.start, step.mode), step.bit_count(@tables))
+}
+
+// No group, and no run after one of these links, is a better way to the next row than `best` is.
+spec fn Search.has_tried(self, best: Arrival?, mode: Size, links: [Link]) -> Bool {
+  every step: Step {
+    is_listed = if step.link is some(link) { links.has(link) } else { true }
+    is_next = step.mode == mode and step.start < step.end == @rows.size
+    if is_listed and is_next and step.is_legal(@tables, @text) { @beats(best, step) }
+  }
+}
+
+// The same for one link, and the runs that start in from..to.
+spec fn Search.has_tried_starts(
+  self,
+  best: Arrival?,
+  mode: Size,
+  link: Link,
+  from: Int,
+  to: Int,
+) -> Bool {
+  every step: Step {
+    if step.mode == mode
+        and step.link == link
+        and from <= step.start < to
+        and step.end == @rows.size {
+      @beats(best, step)
+    }
+  }
+}
+
+// For each mode, `covered` has the length of the longest run of its characters that stops at `end`.
+spec fn Search.counts_covered(self, covered: [Size], end: Int) -> Bool {
+  covered.size == @tables.size and every mode, size in covered {
+    covers(@tables[mode], @text, end - size, end)
+      and (size == end or not @tables[mode].digits.has(@text[end - size - 1]))
+  }
+}
+
+spec fn is_filled(tables: [Table], text: [Char], rows: [Row]) -> Bool {
+  arrives_within(cell(rows, 0, 0), 0)
+    and (every position, row in rows { is_real_row(tables, text, rows[..position], row) })
+    and every step: Step {
+      if step.is_legal(tables, text) and step.end < rows.size {
+        is_no_worse(
+          cell(rows, step.end, step.next_mode()),
+          cell(rows, step.start, step.mode),
+          step.bit_count(tables),
+        )
+      }
+    }
+}
+
+proof fn add_row(tables: [Table], text: [Char], rows: [Row], row: Row) {
+  require is_filled(tables, text, rows), is_real_row(tables, text, rows, row)
+  require has_followed_latches(row, tables)
+  require every step: Step {
+    if step.is_legal(tables, text) and step.start < step.end == rows.size {
+      is_no_worse(in_row(row, step.mode), cell(rows, step.start, step.mode), step.bit_count(tables))
+    }
+  }
+
+  claim is_filled(tables, text, rows + [row])
+}
+
+spec fn is_matched(tables: [Table], rows: [Row], path: [Step]) -> Bool {
+  arrival = cell(rows, position_after(path, path.size), mode_after(path, path.size))
+  arrives_within(arrival, path_bits(tables, path))
+}
+
+proof fn no_path_is_cheaper(tables: [Table], text: [Char], rows: [Row]) {
+  require is_filled(tables, text, rows), rows.size == text.size + 1
+  claim every path: List<Step> {
+    if is_path(tables, text, path) { is_matched(tables, rows, path) }
+  } by {
+    path_is_matched(tables, text, rows, path)
+  }
+}
+
+proof fn path_is_matched(tables: [Table], text: [Char], rows: [Row], path: [Step]) {
+  require is_filled(tables, text, rows), rows.size == text.size + 1, is_path(tables, text, path)
+  claim is_matched(tables, rows, path)
+
+  if path.size > 0 { path_is_matched(tables, text, rows, path[..path.size - 1]) }
+}
+
+// These are the last steps of a path, with the last one first. They start at this position and
+// mode.
+spec fn leads_back_to(
+  tables: [Table],
+  text: [Char],
+  steps: [Step],
+  position: Int,
+  mode: Int,
+) -> Bool {
+  earliest = steps.last() else return position == text.size
+  earliest.start == position
+    and earliest.mode == mode
+    and steps[0].end == text.size
+    and (every step in steps { step.is_legal(tables, text) })
+    and every i in 1..steps.size {
+      steps[i].end == steps[i - 1].start and steps[i].next_mode() == steps[i - 1].mode
+    }
+}
