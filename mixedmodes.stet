@@ -7,6 +7,7 @@ import ./core/modes
 import ./core/planner { Path }
 import ./core/reader
 import ./core/segments
+import ./core/steps { Step, path_bits, spells }
 import ./core/tables { Table }
 import ./core/writer
 
@@ -71,6 +72,9 @@ Unencodable is Shown {
 
 // Returns the fewest bits that the modes can write a text in, without writing them.
 pub fn Scheme.bits_needed(self, text: Str) -> Int fails Unencodable {
+  claim if succeeds { @is_fewest(text.char_list(), result) }
+  claim if fails problem { @is_fair_refusal(text.char_list(), problem) }
+
   @cheapest_path(text.char_list()).cost
 }
 
@@ -94,6 +98,10 @@ pub fn Encoded.explain(self) -> Text {
 
 // Writes a text in the fewest bits, and pads those to a whole number of bytes.
 pub fn Scheme.encode(self, text: Str) -> Encoded fails Unencodable {
+  claim if succeeds { @is_fewest(text.char_list(), result.bit_count) }
+  claim if fails problem { @is_fair_refusal(text.char_list(), problem) }
+  claim if succeeds { result.bytes.size == result.bit_count.ceil_div(8) }
+
   characters = text.char_list()
   path = @cheapest_path(characters)
   @fill(characters, path, path.cost.round_up(8))
@@ -112,6 +120,23 @@ TooLong is Shown {
 // The capacities are in bits, and can be in any order.
 pub fn Scheme.encode_to_fit(self, text: Str, capacities: [Size]) -> Encoded
     fails Unencodable | TooLong {
+  claim if succeeds { @is_fewest(text.char_list(), result.bit_count) }
+  claim if fails Unencodable(problem) { @is_fair_refusal(text.char_list(), problem) }
+
+  // The container is one of those given, it holds the text, and no smaller one does.
+  claim if succeeds {
+    (any size in capacities { size == result.capacity })
+      and result.bit_count <= result.capacity
+      and result.bytes.size == result.capacity.ceil_div(8)
+      and every size in capacities { size < result.bit_count or size >= result.capacity }
+  }
+
+  // A text is only too long if no way of writing it fits in any container.
+  claim if fails TooLong(problem) {
+    @is_fewest(text.char_list(), problem.bits_needed)
+      and every size in capacities { size < problem.bits_needed }
+  }
+
   characters = text.char_list()
   path = @cheapest_path(characters)
   capacity = capacities.filter(size => size >= path.cost).min()
@@ -142,8 +167,18 @@ pub fn Scheme.decode_bits(self, bytes: [u8], bit_count: Size) -> Text fails Dama
 }
 
 fn Scheme.cheapest_path(self, text: [Char]) -> Path fails Unencodable {
+  claim if succeeds {
+    spells(@tables, text, result.steps) and result.cost == path_bits(@tables, result.steps)
+  }
+
+  claim if succeeds { @is_fewest(text, result.cost) }
+  claim if fails problem { @is_fair_refusal(text, problem) }
+
   uncovered = text.find_where(character => not @tables.any(table => table.digits.has(character)))
-  if uncovered is some(position) { fail Unencodable.at(text, position, :uncovered) }
+  if uncovered is some(position) {
+    proof steps.no_path_spells(@tables, text, position)
+    fail Unencodable.at(text, position, :uncovered)
+  }
 
   planner.cheapest_path(@tables, text) catch stuck {
     fail Unencodable.at(text, stuck.position, :no_path)
@@ -153,4 +188,34 @@ fn Scheme.cheapest_path(self, text: [Char]) -> Path fails Unencodable {
 fn Unencodable.at(text: [Char], position: Size, reason: Reason) -> Unencodable {
   offset = Text.from_chars(text[..position]).size
   Unencodable { character: text[position], position, offset, reason }
+}
+
+// ## What the claims are written in
+
+// Some path through the modes writes the text in this many bits, and none does in fewer.
+spec fn Scheme.is_fewest(self, text: [Char], bit_count: Int) -> Bool {
+  (any path: List<Step> {
+    spells(@tables, text, path) and path_bits(@tables, path) == bit_count
+  })
+    and every path: List<Step> {
+      if spells(@tables, text, path) { path_bits(@tables, path) >= bit_count }
+    }
+}
+
+// No path writes the text, and the report is true.
+spec fn Scheme.is_fair_refusal(self, text: [Char], problem: Unencodable) -> Bool {
+  (every path: List<Step> { not spells(@tables, text, path) })
+    and text.get(problem.position) == problem.character
+    and match problem.reason {
+      :uncovered => not @has(problem.character) and every i in 0..problem.position { @has(text[i]) }
+      :no_path => (every character in text { @has(character) }) and every path: List<Step> {
+        if steps.is_path(@tables, text, path) {
+          steps.position_after(path, path.size) <= problem.position
+        }
+      }
+    }
+}
+
+spec fn Scheme.has(self, character: Char) -> Bool {
+  any table in @tables { table.alphabet.has(character) }
 }

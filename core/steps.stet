@@ -103,3 +103,18 @@ pub spec fn Step.bit_count(self, tables: [Table]) -> Int {
     :counted(width) => word + width + tables[link.target].run_bits(@end - @start)
   }
 }
+
+pub proof fn no_path_spells(tables: [Table], text: [Char], position: Size) {
+  require position < text.size, every table in tables { not table.digits.has(text[position]) }
+  claim every path: List<Step> { not spells(tables, text, path) } by {
+    if is_path(tables, text, path) { stops_before(tables, text, position, path, path.size) }
+  }
+}
+
+proof fn stops_before(tables: [Table], text: [Char], position: Size, path: [Step], count: Int) {
+  require position < text.size, every table in tables { not table.digits.has(text[position]) }
+  require is_path(tables, text, path), 0 <= count <= path.size
+  claim position_after(path, count) <= position
+
+  if count > 0 { stops_before(tables, text, position, path, count - 1) }
+}
