@@ -8,27 +8,55 @@ pub type Width = Int where 0 <= it <= max_width
 // Appends a number as exactly `width` bits.
 pub fn put(edit out: List<Bool>, value: Int, width: Width) {
   require 0 <= value < 1 << width
+  claim out == old out + field(value, width)
 
-  for place in reverse 0..width { out.push((value >> place) % 2 == 1) }
+  for place in reverse 0..width {
+    invariant out == old out + field(value >> place, width - place)
+
+    out.push((value >> place) % 2 == 1)
+  }
 }
 
 pub fn to_number(bits: [Bool]) -> Int {
   require bits.size <= max_width
+  claim result == number_of(bits)
 
   var value = 0
-  for bit in bits { value = 2 * value + Int(bit) }
+  for i, bit in bits {
+    invariant value == number_of(bits[..i])
+
+    value = 2 * value + Int(bit)
+  }
+
   value
 }
 
 pub fn to_bytes(bits: [Bool]) -> List<u8> {
   require bits.size % 8 == 0
+  claim bits_of(result) == bits
 
-  List.filled_by(bits.size / 8, i => u8(to_number(bits[8 * i..8 * i + 8])))
+  var bytes = List<u8>()
+  for i in 0..bits.size / 8 {
+    invariant bits_of(bytes) == bits[..8 * i]
+
+    eight = bits[8 * i..8 * i + 8]
+    proof field_undoes_number(eight)
+    bytes.push(u8(to_number(eight)))
+  }
+
+  bytes
 }
 
 pub fn from_bytes(bytes: [u8]) -> List<Bool> {
+  claim result == bits_of(bytes)
+
   var bits = List<Bool>()
-  for byte in bytes { put(edit bits, byte, 8) }
+  for i, byte in bytes {
+    invariant bits == bits_of(bytes[..i])
+
+    put(edit bits, byte, 8)
+  }
+
   bits
 }
 
@@ -40,6 +68,43 @@ pub fn width_for(value_count: Int) -> Width {
   if value_count <= 1 { 0 } else { (value_count - 1).bit_width() }
 }
 
+// ## What the claims are written in
+
 pub spec fn is_least_width(width: Width, value_count: Int) -> Bool {
   value_count <= 1 << width and (width == 0 or value_count > 1 << (width - 1))
 }
+
+// The lowest bits of a number.
+pub spec fn field(value: Int, width: Int) -> [Bool] {
+  decreases width
+  claim result.size == max(width, 0)
+
+  if width <= 0 { [] } else { field(value / 2, width - 1) + [value % 2 == 1] }
+}
+
+pub spec fn number_of(bits: [Bool]) -> Int {
+  claim 0 <= result < 1 << bits.size
+
+  last = bits.last() else return 0
+  2 * number_of(bits[..bits.size - 1]) + Int(last)
+}
+
+pub spec fn bits_of(bytes: [u8]) -> [Bool] {
+  claim result.size == 8 * bytes.size
+
+  last = bytes.last() else return []
+  bits_of(bytes[..bytes.size - 1]) + field(last, 8)
+}
+
+// The first bits of a field are its value without the others.
+pub proof fn number_undoes_field(value: Int, width: Int, size: Int) {
+  require 0 <= size <= width, 0 <= value < 1 << width
+  decreases width
+  claim number_of(field(value, width)[..size]) == value >> (width - size)
+
+  if width > 0 {
+    number_undoes_field(value / 2, width - 1, min(size, width - 1))
+  }
+}
+
+proof fn field_undoes_number(bits: [Bool]) { claim field(number_of(bits), bits.size) == bits }

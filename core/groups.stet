@@ -4,11 +4,15 @@
 // is written as that value. A full one is written as a word, which steps over the mode's codes.
 
 import ./modes { Code }
-import ./tables { Table }
+import ./tables { Table, is_ascending }
 
 pub fn to_number(table: Table, group: [Char]) -> Int {
+  claim result == number_for(table, group)
+
   var value = 0
-  for character in group {
+  for i, character in group {
+    invariant value == value_of(table, group[..i])
+
     value = value * table.alphabet.size + table.digits[character]
   }
 
@@ -17,8 +21,12 @@ pub fn to_number(table: Table, group: [Char]) -> Int {
 
 // Returns the word that has `value` free words below it. The codes are in ascending order.
 fn step_over(codes: [Code], value: Int) -> Int {
+  claim result == free_word(codes, value)
+
   var word = value
-  for code in codes {
+  for i, code in codes {
+    invariant word == free_word(codes[..i], value)
+
     if code <= word { word += 1 }
   }
 
@@ -28,6 +36,7 @@ fn step_over(codes: [Code], value: Int) -> Int {
 // Returns the group of this size that a number stands for, or none if it stands for no group.
 pub fn from_number(table: Table, number: Int, size: Size) -> List<Char>? {
   require number >= 0
+  claim if group_for(table, number, size) is some(group) { result == group }
 
   var value = number
   if size == table.group_size {
@@ -39,7 +48,16 @@ pub fn from_number(table: Table, number: Int, size: Size) -> List<Char>? {
   if base == 0 { return none }
 
   var group = List<Char>()
-  for _ in 0..size {
+  spec whole = value
+  for i in 0..size {
+    invariant if whole >= 0 {
+      value >= 0
+        and characters_of(table, whole, size)
+          == characters_of(table, value, size - i) + group.reversed()
+    }
+
+    invariant if whole >= 0 { fits(table, whole, size) == fits(table, value, size - i) }
+
     group.push(table.alphabet[value % base])
     value /= base
   }
@@ -47,4 +65,79 @@ pub fn from_number(table: Table, number: Int, size: Size) -> List<Char>? {
   if value != 0 { return none }
   group.reverse()
   group
+}
+
+// ## What the claims are written in
+
+pub spec fn number_for(table: Table, group: [Char]) -> Int {
+  value = value_of(table, group)
+  if group.size == table.group_size { free_word(table.codes, value) } else { value }
+}
+
+pub spec fn group_for(table: Table, number: Int, size: Int) -> [Char]? {
+  is_full = size == table.group_size
+  if size <= 0 or (is_full and table.codes.any(code => code == number)) { return none }
+  value = if is_full { number - table.codes.count(code => code < number) } else { number }
+  if fits(table, value, size) { characters_of(table, value, size) } else { none }
+}
+
+spec fn value_of(table: Table, group: [Char]) -> Int {
+  claim result >= 0
+
+  last = group.last() else return 0
+  value_of(table, group[..group.size - 1]) * table.alphabet.size + (table.digits.get(last) else 0)
+}
+
+// Whether this many digits can hold a value.
+spec fn fits(table: Table, value: Int, size: Int) -> Bool {
+  decreases size
+
+  if size <= 0 { return value == 0 }
+  value >= 0 and table.alphabet.size > 0 and fits(table, value / table.alphabet.size, size - 1)
+}
+
+spec fn characters_of(table: Table, value: Int, size: Int) -> [Char] {
+  decreases size
+
+  base = table.alphabet.size
+  if size <= 0 or value < 0 or base == 0 { return [] }
+  characters_of(table, value / base, size - 1) + [table.alphabet[value % base]]
+}
+
+spec fn free_word(codes: [Code], value: Int) -> Int {
+  claim value <= result <= value + codes.size
+
+  last = codes.last() else return value
+  word = free_word(codes[..codes.size - 1], value)
+  if last <= word { word + 1 } else { word }
+}
+
+// ## A group reads back
+
+pub proof fn reads_back(table: Table, group: [Char]) {
+  require 0 < group.size <= table.group_size, table.has_all(group)
+  claim 0 <= number_for(table, group) < 1 << table.group_bits(group.size)
+  claim group_for(table, number_for(table, group), group.size) == group
+
+  value_reads_back(table, group)
+  word_reads_back(table.codes, value_of(table, group))
+}
+
+proof fn value_reads_back(table: Table, group: [Char]) {
+  require table.has_all(group)
+  claim value_of(table, group) < table.alphabet.size.power(group.size)
+  claim fits(table, value_of(table, group), group.size)
+  claim characters_of(table, value_of(table, group), group.size) == group
+
+  if group.size > 0 { value_reads_back(table, group[..group.size - 1]) }
+}
+
+proof fn word_reads_back(codes: [Code], value: Int) {
+  require is_ascending(codes)
+
+  spec word = free_word(codes, value)
+  claim every code in codes { code != word }
+  claim word - codes.count(code => code < word) == value
+
+  if codes.size > 0 { word_reads_back(codes[..codes.size - 1], value) }
 }

@@ -243,6 +243,10 @@ spec fn lists_codes(codes: [Code], links: [Link], end_code: Code?) -> Bool {
   (every link in links { codes.has(link.code) }) and if end_code is some(code) { codes.has(code) }
 }
 
+pub spec fn Table.has_all(self, characters: [Char]) -> Bool {
+  every character in characters { @digits.has(character) }
+}
+
 pub spec fn Table.group_bits(self, size: Int) -> Int {
   claim 0 <= result <= bits.max_width
 
