@@ -1,14 +1,21 @@
 // Writes the bits of a path, and pads them.
 
-import ./bits
+import ./bits { bits_of, field }
 import ./groups
-import ./steps { Step }
+import ./steps { Step, mode_after }
 import ./tables { Table }
 
 // Returns exactly `byte_count` bytes, which have to have room for the path.
 pub fn write(tables: [Table], text: [Char], path: [Step], byte_count: Size) -> List<u8> {
+  spec unpadded = path_encoding(tables, text, path)
+  claim unpadded.size <= 8 * byte_count
+  claim bits_of(result)
+    == unpadded + padding(tables, mode_after(path, path.size), 8 * byte_count - unpadded.size)
+
   var out = List<Bool>(), mode: Size = 0
-  for step in path {
+  for i, step in path {
+    invariant out == path_encoding(tables, text, path[..i]) and mode == mode_after(path, i)
+
     put_step(edit out, tables, text, step)
     mode = step.next_mode()
   }
@@ -18,6 +25,8 @@ pub fn write(tables: [Table], text: [Char], path: [Step], byte_count: Size) -> L
 }
 
 fn put_step(edit out: List<Bool>, tables: [Table], text: [Char], step: Step) {
+  claim out == old out + step_encoding(tables, text, step)
+
   table = tables[step.mode]
   run = text[step.start..step.end]
   link = step.link else return put_group(edit out, table, run)
@@ -28,8 +37,12 @@ fn put_step(edit out: List<Bool>, tables: [Table], text: [Char], step: Step) {
 }
 
 fn put_run(edit out: List<Bool>, table: Table, run: [Char]) {
+  claim out == old out + run_encoding(table, run)
+
   var rest = run
   while not rest.is_empty() {
+    invariant out + run_encoding(table, rest) == old out + run_encoding(table, run)
+
     size = min(rest.size, table.group_size)
     put_group(edit out, table, rest[..size])
     rest = rest[size..]
@@ -37,6 +50,8 @@ fn put_run(edit out: List<Bool>, table: Table, run: [Char]) {
 }
 
 fn put_group(edit out: List<Bool>, table: Table, group: [Char]) {
+  claim out == old out + group_encoding(table, group)
+
   bits.put(edit out, groups.to_number(table, group), table.group_width(group.size))
 }
 
@@ -44,9 +59,13 @@ fn put_group(edit out: List<Bool>, table: Table, group: [Char]) {
 // a character, and nor is part of one, so it can be cut off anywhere and needs no room of its own.
 fn pad(edit out: List<Bool>, tables: [Table], last_mode: Size, size: Int) {
   require out.size <= size
+  claim out == old out + padding(tables, last_mode, size - old out.size)
 
   var mode = last_mode
   while out.size < size {
+    invariant (out + padding(tables, mode, size - out.size))[..size]
+      == old out + padding(tables, last_mode, size - old out.size)
+
     table = tables[mode]
     if table.end_code is some(code) {
       bits.put(edit out, code, table.width)
@@ -60,4 +79,56 @@ fn pad(edit out: List<Bool>, tables: [Table], last_mode: Size, size: Int) {
   }
 
   out.truncate(size)
+}
+
+// ## What the claims are written in
+
+pub spec fn path_encoding(tables: [Table], text: [Char], path: [Step]) -> [Bool] {
+  last = path.last() else return []
+  path_encoding(tables, text, path[..path.size - 1]) + step_encoding(tables, text, last)
+}
+
+pub spec fn step_encoding(tables: [Table], text: [Char], step: Step) -> [Bool] {
+  table = tables.get(step.mode) else return []
+  if not (step.start <= step.end <= text.size) { return [] }
+  run = text[step.start..step.end]
+  link = step.link else return group_encoding(table, run)
+  target = tables.get(link.target) else return []
+  count = if link.kind is :counted(width) { field(run.size, width) } else { [] }
+  field(link.code, table.width) + count + run_encoding(target, run)
+}
+
+pub spec fn run_encoding(table: Table, run: [Char]) -> [Bool] {
+  decreases run.size
+  claim result.size == table.run_bits(run.size)
+
+  if run.size == 0 { return [] }
+  size = min(run.size, table.group_size)
+  group_encoding(table, run[..size]) + run_encoding(table, run[size..])
+}
+
+pub spec fn group_encoding(table: Table, group: [Char]) -> [Bool] {
+  field(groups.number_for(table, group), table.group_bits(group.size))
+}
+
+// The first `size` bits of the padding that follows a message in this mode.
+pub spec fn padding(tables: [Table], mode: Int, size: Int) -> [Bool] {
+  decreases size
+  claim result.size == max(size, 0)
+
+  if size <= 0 or not (0 <= mode < tables.size) { return zeros(size) }
+  table = tables[mode]
+  if table.end_code is some(code) {
+    return (field(code, table.width) + zeros(size - table.width))[..size]
+  }
+
+  latch = table.first_latch() else return zeros(size)
+  (field(latch.code, table.width) + padding(tables, latch.target, size - table.width))[..size]
+}
+
+spec fn zeros(size: Int) -> [Bool] {
+  decreases size
+  claim result.size == max(size, 0) and every bit in result { not bit }
+
+  if size <= 0 { [] } else { zeros(size - 1) + [false] }
 }
