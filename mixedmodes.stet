@@ -6,6 +6,7 @@ import ./core/bits
 import ./core/modes
 import ./core/planner { Path }
 import ./core/reader
+import ./core/round_trip
 import ./core/segments
 import ./core/steps { Step, path_bits, spells }
 import ./core/tables { Table }
@@ -98,6 +99,7 @@ pub fn Encoded.explain(self) -> Text {
 
 // Writes a text in the fewest bits, and pads those to a whole number of bytes.
 pub fn Scheme.encode(self, text: Str) -> Encoded fails Unencodable {
+  claim if succeeds { @holds_text(result, text) }
   claim if succeeds { @is_fewest(text.char_list(), result.bit_count) }
   claim if fails problem { @is_fair_refusal(text.char_list(), problem) }
   claim if succeeds { result.bytes.size == result.bit_count.ceil_div(8) }
@@ -120,6 +122,7 @@ TooLong is Shown {
 // The capacities are in bits, and can be in any order.
 pub fn Scheme.encode_to_fit(self, text: Str, capacities: [Size]) -> Encoded
     fails Unencodable | TooLong {
+  claim if succeeds { @holds_text(result, text) }
   claim if succeeds { @is_fewest(text.char_list(), result.bit_count) }
   claim if fails Unencodable(problem) { @is_fair_refusal(text.char_list(), problem) }
 
@@ -145,8 +148,15 @@ pub fn Scheme.encode_to_fit(self, text: Str, capacities: [Size]) -> Encoded
 }
 
 fn Scheme.fill(self, text: [Char], path: Path, capacity: Int) -> Encoded {
+  proved require spells(@tables, text, path.steps), path.cost == path_bits(@tables, path.steps)
+  claim round_trip.holds_text(@tables, result.bytes, result.bit_count, text)
+  claim result.bit_count == path.cost and result.capacity == capacity
+  claim result.bytes.size == capacity.ceil_div(8)
+
+  bytes = writer.write(@tables, text, path.steps, capacity.ceil_div(8))
+  proof round_trip.reads_back(@tables, text, path.steps, bytes)
   Encoded {
-    bytes: writer.write(@tables, text, path.steps, capacity.ceil_div(8)),
+    bytes,
     bit_count: path.cost,
     capacity,
     segments: segments.of_path(@tables, text, path.steps),
@@ -155,15 +165,34 @@ fn Scheme.fill(self, text: [Char], path: Path, capacity: Int) -> Encoded {
 
 // Returns the text that was encoded. There's no checksum, so damaged bits may give another text.
 pub fn Scheme.decode(self, bytes: [u8]) -> Text fails Damaged {
+  claim never panics
+  claim terminates
+  claim every text: Text {
+    if @means(bytes, 8 * bytes.size, text) { succeeds and result == text }
+  }
+
   @decode_bits(bytes, 8 * bytes.size)
 }
 
 // Decodes just the first `bit_count` bits. Use it if you didn't keep all of the last byte, since
 // whatever has replaced its padding could be read as characters.
 pub fn Scheme.decode_bits(self, bytes: [u8], bit_count: Size) -> Text fails Damaged {
+  claim never panics
+  claim terminates
+  claim every text: Text {
+    if @means(bytes, bit_count, text) { succeeds and result == text }
+  }
+
   input = bits.from_bytes(bytes)
   if bit_count > input.size { fail Damaged { position: input.size, reason: :truncated } }
-  Text.from_chars(reader.read(@tables, input[..bit_count]))
+  decoded = Text.from_chars(reader.read(@tables, input[..bit_count]))
+  prove every text: Text {
+    if utf8_chars(decoded) == utf8_chars(text) { decoded == text }
+  } by {
+    utf8_back(decoded, text)
+  }
+
+  decoded
 }
 
 fn Scheme.cheapest_path(self, text: [Char]) -> Path fails Unencodable {
@@ -191,6 +220,22 @@ fn Unencodable.at(text: [Char], position: Size, reason: Reason) -> Unencodable {
 }
 
 // ## What the claims are written in
+
+// The first bits of these bytes stand for this text.
+pub spec fn Scheme.means(self, bytes: [u8], bit_count: Int, text: Str) -> Bool {
+  0 <= bit_count <= 8 * bytes.size
+    and reader.meaning(@tables, 0, bits.bits_of(bytes)[..bit_count]) is some(characters)
+    and characters.map(character => Int(u32(character))) == utf8_chars(text)
+}
+
+// The bytes stand for this text with all, some or none of their padding.
+spec fn Scheme.holds_text(self, encoded: Encoded, text: Str) -> Bool {
+  encoded.bit_count <= 8 * encoded.bytes.size
+    and @means(encoded.bytes, 8 * encoded.bytes.size, text)
+    and every size in encoded.bit_count..=8 * encoded.bytes.size {
+      @means(encoded.bytes, size, text)
+    }
+}
 
 // Some path through the modes writes the text in this many bits, and none does in fewer.
 spec fn Scheme.is_fewest(self, text: [Char], bit_count: Int) -> Bool {

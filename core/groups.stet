@@ -41,6 +41,7 @@ pub fn from_number(table: Table, number: Int, size: Size) -> List<Char>? {
   var value = number
   if size == table.group_size {
     if table.codes.has(number) { return none }
+    proof few_codes_are_below(table.codes, number)
     value -= table.codes.count(code => code < number)
   }
 
@@ -50,13 +51,9 @@ pub fn from_number(table: Table, number: Int, size: Size) -> List<Char>? {
   var group = List<Char>()
   spec whole = value
   for i in 0..size {
-    invariant if whole >= 0 {
-      value >= 0
-        and characters_of(table, whole, size)
-          == characters_of(table, value, size - i) + group.reversed()
-    }
-
-    invariant if whole >= 0 { fits(table, whole, size) == fits(table, value, size - i) }
+    invariant value >= 0 and fits(table, whole, size) == fits(table, value, size - i)
+    invariant characters_of(table, whole, size)
+      == characters_of(table, value, size - i) + group.reversed()
 
     group.push(table.alphabet[value % base])
     value /= base
@@ -140,4 +137,13 @@ proof fn word_reads_back(codes: [Code], value: Int) {
   claim word - codes.count(code => code < word) == value
 
   if codes.size > 0 { word_reads_back(codes[..codes.size - 1], value) }
+}
+
+proof fn few_codes_are_below(codes: [Code], number: Int) {
+  require is_ascending(codes), number >= 0
+  claim codes.count(code => code < number) <= number
+
+  if codes.last() is some(last) {
+    few_codes_are_below(codes[..codes.size - 1], min(last, number))
+  }
 }

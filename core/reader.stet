@@ -2,7 +2,7 @@
 
 import ./bits { Width, number_of }
 import ./groups
-import ./tables { Link, Table }
+import ./tables { Link, Table, is_sound }
 
 // Bits that aren't a message. The position counts bits from 0, and is where the word at fault
 // starts. For a fault after a shift or a count, that's the switch.
@@ -27,10 +27,12 @@ Damaged is Shown {
 type Input { rest: [Bool] }
 
 pub fn read(tables: [Table], message: [Bool]) -> List<Char> fails Damaged {
+  proved require is_sound(tables)
   claim if meaning(tables, 0, message) is some(expected) { succeeds and result == expected }
 
   var text = List<Char>(), input = Input { rest: message }, mode: Size = 0
   loop {
+    invariant mode < tables.size and input.rest.size <= message.size
     invariant if meaning(tables, 0, message) is some(expected) {
       meaning(tables, mode, input.rest) is some(remaining) and text + remaining == expected
     }
@@ -50,6 +52,8 @@ pub fn read(tables: [Table], message: [Bool]) -> List<Char> fails Damaged {
 // or none at the end of the message.
 fn read_step(tables: [Table], mode: Size, edit input: Input, edit text: List<Char>) -> Size?
     fails Damage {
+  proved require is_sound(tables), mode < tables.size
+  claim if succeeds and result is some(next) { next < tables.size }
   claim if succeeds and result is not none { input.rest.size < old input.rest.size }
   claim if meaning(tables, mode, old input.rest) is some(expected) {
     succeeds
@@ -86,6 +90,7 @@ fn read_step(tables: [Table], mode: Size, edit input: Input, edit text: List<Cha
 
 // Whether part of a word could be padding that was cut off. If it can't be, some text was lost.
 fn starts_padding(table: Table, part: [Bool]) -> Bool {
+  require part.size < table.width
   claim if could_be_padding(table, part) { result }
 
   missing = table.width - part.size

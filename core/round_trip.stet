@@ -1,0 +1,156 @@
+// The proof that what the writer writes means the text to the reader, with any amount of padding.
+// Nothing here is compiled.
+
+import ./bits { bits_of, field, number_of }
+import ./groups
+import ./reader { link_for, meaning, run_meaning }
+import ./steps { Step, is_path, mode_after, path_bits, position_after, spells }
+import ./tables { Link, Table, is_sound }
+import ./writer { group_encoding, padding, path_encoding, run_encoding, step_encoding }
+
+// The bytes mean this text if they're cut off anywhere from `bit_count` bits on.
+pub spec fn holds_text(tables: [Table], bytes: [u8], bit_count: Int, text: [Char]) -> Bool {
+  0 <= bit_count <= 8 * bytes.size and every size in bit_count..=8 * bytes.size {
+    meaning(tables, 0, bits_of(bytes)[..size]) == text
+  }
+}
+
+pub proof fn reads_back(tables: [Table], text: [Char], path: [Step], bytes: [u8]) {
+  spec unpadded = path_encoding(tables, text, path)
+  spec mode = mode_after(path, path.size)
+
+  require is_sound(tables), spells(tables, text, path), unpadded.size <= 8 * bytes.size
+  require bits_of(bytes) == unpadded + padding(tables, mode, 8 * bytes.size - unpadded.size)
+
+  claim holds_text(tables, bytes, path_bits(tables, path), text)
+
+  path_reads_back(tables, text, path, [], [])
+  prove every size in unpadded.size..=8 * bytes.size {
+    meaning(tables, 0, bits_of(bytes)[..size]) == text
+  } by {
+    spec kept = padding(tables, mode, size - unpadded.size)
+    padding_can_be_cut(tables, mode, 8 * bytes.size - unpadded.size, kept.size)
+    padding_means_nothing(tables, Size(mode), kept.size)
+    path_reads_back(tables, text, path, kept, [])
+    prove bits_of(bytes)[..size] == unpadded + kept
+  }
+}
+
+// ## The text's own bits
+
+// If `rest` means `after`, then the path's bits and `rest` mean the path's characters and `after`.
+proof fn path_reads_back(tables: [Table], text: [Char], path: [Step], rest: [Bool], after: [Char]) {
+  spec mode = mode_after(path, path.size)
+
+  require is_sound(tables), is_path(tables, text, path)
+
+  claim path_encoding(tables, text, path).size == path_bits(tables, path)
+  claim 0 <= mode < tables.size and tables[mode].can_pad()
+  claim if meaning(tables, Size(mode), rest) == after {
+    meaning(tables, 0, path_encoding(tables, text, path) + rest)
+      == text[..position_after(path, path.size)] + after
+  }
+
+  if path.last() is some(last) {
+    step_reads_back(tables, text, last, rest, after)
+    spec encoded = step_encoding(tables, text, last)
+    path_reads_back(
+      tables,
+      text,
+      path[..path.size - 1],
+      encoded + rest,
+      text[last.start..last.end] + after,
+    )
+  }
+}
+
+proof fn step_reads_back(tables: [Table], text: [Char], step: Step, rest: [Bool], after: [Char]) {
+  require step.is_legal(tables, text)
+  claim step_encoding(tables, text, step).size == step.bit_count(tables)
+  claim if meaning(tables, step.next_mode(), rest) == after {
+    meaning(tables, step.mode, step_encoding(tables, text, step) + rest)
+      == text[step.start..step.end] + after
+  }
+
+  spec table = tables[step.mode]
+  spec run = text[step.start..step.end]
+  if step.link is some(link) {
+    spec characters = run_encoding(tables[link.target], run)
+    link_is_found(table, link)
+    run_reads_back(tables[link.target], run, rest)
+    if link.kind is :counted(width) {
+      field_reads_back(link.code, table.width, field(run.size, width) + characters + rest)
+      field_reads_back(run.size, width, characters + rest)
+    } else {
+      field_reads_back(link.code, table.width, characters + rest)
+    }
+  } else {
+    groups.reads_back(table, run)
+    field_reads_back(groups.number_for(table, run), table.width, rest)
+    prove link_for(table, groups.number_for(table, run)) is none
+  }
+}
+
+proof fn run_reads_back(table: Table, run: [Char], rest: [Bool]) {
+  require table.has_all(run)
+  decreases run.size
+  claim run_meaning(table, run_encoding(table, run) + rest, run.size) == run
+
+  if run.size > 0 {
+    spec size = min(run.size, table.group_size)
+    groups.reads_back(table, run[..size])
+    field_reads_back(
+      groups.number_for(table, run[..size]),
+      table.group_bits(size),
+      run_encoding(table, run[size..]) + rest,
+    )
+    run_reads_back(table, run[size..], rest)
+  }
+}
+
+proof fn field_reads_back(value: Int, width: Int, rest: [Bool]) {
+  require width >= 0, 0 <= value < 1 << width
+  claim number_of((field(value, width) + rest)[..width]) == value
+  claim (field(value, width) + rest)[width..] == rest
+
+  bits.number_undoes_field(value, width, width)
+}
+
+proof fn link_is_found(table: Table, link: Link) {
+  require table.links.has(link)
+  claim link_for(table, link.code) == link and table.end_code != link.code
+  claim link.code < 1 << table.width
+}
+
+// ## The padding
+
+proof fn padding_means_nothing(tables: [Table], mode: Size, size: Int) {
+  require is_sound(tables), mode < tables.size, tables[mode].can_pad(), size >= 0
+  decreases size
+  claim meaning(tables, mode, padding(tables, mode, size)) == []
+
+  spec table = tables[mode]
+  if table.end_code is some(code) {
+    bits.number_undoes_field(code, table.width, min(size, table.width))
+    prove padding(tables, mode, size)[..min(size, table.width)]
+      == field(code, table.width)[..min(size, table.width)]
+  } else if table.first_latch() is some(latch) {
+    link_is_found(table, latch)
+    bits.number_undoes_field(latch.code, table.width, min(size, table.width))
+    prove padding(tables, mode, size)[..min(size, table.width)]
+      == field(latch.code, table.width)[..min(size, table.width)]
+    if size >= table.width {
+      padding_means_nothing(tables, latch.target, size - table.width)
+    }
+  }
+}
+
+proof fn padding_can_be_cut(tables: [Table], mode: Int, size: Int, kept: Int) {
+  require 0 <= kept <= size
+  decreases size
+  claim padding(tables, mode, size)[..kept] == padding(tables, mode, kept)
+
+  if tables.get(mode) is some(table) and table.first_latch() is some(latch) and kept > table.width {
+    padding_can_be_cut(tables, latch.target, size - table.width, kept - table.width)
+  }
+}
