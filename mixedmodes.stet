@@ -73,6 +73,7 @@ Unencodable is Shown {
 
 // Returns the fewest bits that the modes can write a text in, without writing them.
 pub fn Scheme.bits_needed(self, text: Str) -> Int fails Unencodable {
+  claim terminates
   claim if succeeds { @is_fewest(text.char_list(), result) }
   claim if fails problem { @is_fair_refusal(text.char_list(), problem) }
 
@@ -99,6 +100,7 @@ pub fn Encoded.explain(self) -> Text {
 
 // Writes a text in the fewest bits, and pads those to a whole number of bytes.
 pub fn Scheme.encode(self, text: Str) -> Encoded fails Unencodable {
+  claim terminates
   claim if succeeds { @holds_text(result, text) }
   claim if succeeds { @is_fewest(text.char_list(), result.bit_count) }
   claim if fails problem { @is_fair_refusal(text.char_list(), problem) }
@@ -122,6 +124,7 @@ TooLong is Shown {
 // The capacities are in bits, and can be in any order.
 pub fn Scheme.encode_to_fit(self, text: Str, capacities: [Size]) -> Encoded
     fails Unencodable | TooLong {
+  claim terminates
   claim if succeeds { @holds_text(result, text) }
   claim if succeeds { @is_fewest(text.char_list(), result.bit_count) }
   claim if fails Unencodable(problem) { @is_fair_refusal(text.char_list(), problem) }
@@ -222,7 +225,7 @@ fn Unencodable.at(text: [Char], position: Size, reason: Reason) -> Unencodable {
 // ## What the claims are written in
 
 // The first bits of these bytes stand for this text.
-pub spec fn Scheme.means(self, bytes: [u8], bit_count: Int, text: Str) -> Bool {
+spec fn Scheme.means(self, bytes: [u8], bit_count: Int, text: Str) -> Bool {
   0 <= bit_count <= 8 * bytes.size
     and reader.meaning(@tables, 0, bits.bits_of(bytes)[..bit_count]) is some(characters)
     and characters.map(character => Int(u32(character))) == utf8_chars(text)

@@ -15,7 +15,7 @@ pub data Path { steps: List<Step>, cost: Int }
 pub data Stuck { position: Size }
 
 // The cost of a path, and its last step. Only the empty path has none.
-data Arrival { cost: Int, step: Step? }
+data Arrival { cost: Int, step: Step? } where cost >= 0
 
 // An item for each mode, which is none if no path arrives in it.
 type Row = List<Arrival?>
@@ -112,9 +112,12 @@ fn Search.follow_latches(self, edit row: Row) {
   while has_improved {
     invariant @is_real_next_row(row) and has_only_improved(row, old row)
     invariant has_improved or has_followed_latches(row, @tables)
+    decreases (unreached(row), total_cost(row), Int(has_improved))
 
+    spec earlier = row
     has_improved = false
     for mode in 0..@tables.size {
+      invariant if has_improved { is_better(row, earlier) } else { row == earlier }
       invariant @is_real_next_row(row) and has_only_improved(row, old row)
       invariant has_improved or has_followed_latches(row, @tables[..mode])
 
@@ -127,6 +130,7 @@ fn Search.follow_latches(self, edit row: Row) {
 fn Search.follow_latches_from(self, edit row: Row, mode: Size) -> Bool {
   proved require is_sound(@tables), @rows.size <= @text.size, @is_real_next_row(row)
   claim @is_real_next_row(row) and has_only_improved(row, old row)
+  claim if result { is_better(row, old row) }
   claim result
     or (row == old row and follows_latches(row, mode, @tables[mode].width, @tables[mode].links))
 
@@ -134,6 +138,7 @@ fn Search.follow_latches_from(self, edit row: Row, mode: Size) -> Bool {
   var has_improved = false
   for i, link in table.links {
     invariant @is_real_next_row(row) and has_only_improved(row, old row)
+    invariant if has_improved { is_better(row, old row) }
     invariant has_improved
       or (row == old row and follows_latches(row, mode, table.width, table.links[..i]))
 
@@ -193,6 +198,7 @@ fn Search.trace_back(self, last_mode: Size) -> Path {
   while @arrival_at(position, mode).step is some(step) {
     invariant arrives_within(cell(@rows, position, mode), cost - path_bits(@tables, steps))
     invariant leads_back_to(@tables, @text, steps, position, mode)
+    decreases cell(@rows, position, mode)?.cost else 0
 
     steps.push(step)
     (position, mode) = (step.start, step.mode)

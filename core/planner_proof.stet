@@ -27,6 +27,20 @@ spec fn has_only_improved(row: [Arrival?], before: [Arrival?]) -> Bool {
   row.size == before.size and every mode in 0..row.size { is_no_worse(row[mode], before[mode], 0) }
 }
 
+// A row can only get better so many times, which is why following latches ends.
+spec fn is_better(row: [Arrival?], before: [Arrival?]) -> Bool {
+  unreached(row) < unreached(before)
+    or (unreached(row) == unreached(before) and total_cost(row) < total_cost(before))
+}
+
+spec fn unreached(row: [Arrival?]) -> Int { row.count(arrival => arrival is none) }
+
+spec fn total_cost(row: [Arrival?]) -> Int {
+  claim result >= 0
+
+  row.sum(arrival => arrival?.cost else 0)
+}
+
 // This is about an arrival in `row`, which comes after `rows`.
 spec fn is_real(
   tables: [Table],
