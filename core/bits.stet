@@ -22,12 +22,7 @@ pub fn to_number(bits: [Bool]) -> Int {
   claim result == number_of(bits)
 
   var value = 0
-  for i, bit in bits {
-    invariant value == number_of(bits[..i])
-
-    value = 2 * value + Int(bit)
-  }
-
+  for bit in bits { value = 2 * value + Int(bit) }
   value
 }
 
@@ -37,8 +32,6 @@ pub fn to_bytes(bits: [Bool]) -> List<u8> {
 
   var bytes = List<u8>()
   for i in 0..bits.size / 8 {
-    invariant bits_of(bytes) == bits[..8 * i]
-
     eight = bits[8 * i..8 * i + 8]
     proof field_undoes_number(eight)
     bytes.push(u8(to_number(eight)))
@@ -51,12 +44,7 @@ pub fn from_bytes(bytes: [u8]) -> List<Bool> {
   claim result == bits_of(bytes)
 
   var bits = List<Bool>()
-  for i, byte in bytes {
-    invariant bits == bits_of(bytes[..i])
-
-    put(edit bits, byte, 8)
-  }
-
+  for byte in bytes { put(edit bits, byte, 8) }
   bits
 }
 

@@ -24,9 +24,7 @@ fn step_over(codes: [Code], value: Int) -> Int {
   claim result == free_word(codes, value)
 
   var word = value
-  for i, code in codes {
-    invariant word == free_word(codes[..i], value)
-
+  for code in codes {
     if code <= word { word += 1 }
   }
 

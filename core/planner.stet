@@ -138,7 +138,6 @@ fn Search.follow_latches_from(self, edit row: Row, mode: Size) -> Bool {
   var has_improved = false
   for i, link in table.links {
     invariant @is_real_next_row(row) and has_only_improved(row, old row)
-    invariant if has_improved { is_better(row, old row) }
     invariant has_improved
       or (row == old row and follows_latches(row, mode, table.width, table.links[..i]))
 
@@ -171,9 +170,6 @@ fn cheapest_mode(row: Row) -> Size? {
   var best: Size? = none, lowest = 0
   for mode, arrival in row {
     invariant if best is some(at) { in_row(row, at) is some(found) and found.cost == lowest }
-    invariant every i in 0..mode {
-      if row[i] is some(other) { best is not none and lowest <= other.cost }
-    }
 
     if arrival is some(found) and (best is none or found.cost < lowest) {
       (best, lowest) = (mode, found.cost)

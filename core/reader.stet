@@ -32,7 +32,6 @@ pub fn read(tables: [Table], message: [Bool]) -> List<Char> fails Damaged {
 
   var text = List<Char>(), input = Input { rest: message }, mode: Size = 0
   loop {
-    invariant mode < tables.size and input.rest.size <= message.size
     invariant if meaning(tables, 0, message) is some(expected) {
       meaning(tables, mode, input.rest) is some(remaining) and text + remaining == expected
     }
@@ -108,7 +107,6 @@ fn read_run(table: Table, count: Int, edit input: Input, edit text: List<Char>) 
 
   var left = count
   while left > 0 {
-    invariant input.rest.size <= old input.rest.size
     invariant if run_meaning(table, old input.rest, count) is some(run) {
       run_meaning(table, input.rest, left) is some(remaining)
         and text + remaining == old text + run

@@ -6,7 +6,7 @@ import ./groups
 import ./reader { link_for, meaning, run_meaning }
 import ./steps { Step, is_path, mode_after, path_bits, position_after, spells }
 import ./tables { Link, Table, is_sound }
-import ./writer { group_encoding, padding, path_encoding, run_encoding, step_encoding }
+import ./writer { padding, path_encoding, run_encoding, step_encoding }
 
 // The bytes mean this text if they're cut off anywhere from `bit_count` bits on.
 pub spec fn holds_text(tables: [Table], bytes: [u8], bit_count: Int, text: [Char]) -> Bool {
@@ -32,6 +32,8 @@ pub proof fn reads_back(tables: [Table], text: [Char], path: [Step], bytes: [u8]
     padding_can_be_cut(tables, mode, 8 * bytes.size - unpadded.size, kept.size)
     padding_means_nothing(tables, Size(mode), kept.size)
     path_reads_back(tables, text, path, kept, [])
+
+    // Cutting the bytes short leaves the same message with less padding.
     prove bits_of(bytes)[..size] == unpadded + kept
   }
 }
@@ -112,8 +114,6 @@ proof fn field_reads_back(value: Int, width: Int, rest: [Bool]) {
   require width >= 0, 0 <= value < 1 << width
   claim number_of((field(value, width) + rest)[..width]) == value
   claim (field(value, width) + rest)[width..] == rest
-
-  bits.number_undoes_field(value, width, width)
 }
 
 proof fn link_is_found(table: Table, link: Link) {
@@ -132,8 +132,6 @@ proof fn padding_means_nothing(tables: [Table], mode: Size, size: Int) {
   spec table = tables[mode]
   if table.end_code is some(code) {
     bits.number_undoes_field(code, table.width, min(size, table.width))
-    prove padding(tables, mode, size)[..min(size, table.width)]
-      == field(code, table.width)[..min(size, table.width)]
   } else if table.first_latch() is some(latch) {
     link_is_found(table, latch)
     bits.number_undoes_field(latch.code, table.width, min(size, table.width))

@@ -53,11 +53,7 @@ pub fn compile(modes: [Mode]) -> List<Table> fails SchemeError {
   }
 
   require_padding(tables[0])
-  for position, table in tables {
-    invariant every i in 0..position { tables[i].latches_can_pad(tables) }
-
-    require_padding_after_latches(table, tables)
-  }
+  for table in tables { require_padding_after_latches(table, tables) }
 
   tables
 }
@@ -110,8 +106,6 @@ fn number_characters(alphabet: [Char]) -> Map<Char, Size> fails ModeProblem {
 
   var digits = Map<Char, Size>()
   for digit, character in alphabet {
-    invariant is_numbering(digits, alphabet[..digit])
-
     if digits.put(character, digit) is not none { fail :repeated_character(character) }
   }
 
