@@ -20,3 +20,13 @@ another way.
 5. I get the smallest container that holds my text, and am refused only if none does.
 6. The explanation is of the bits that I got: its segments spell my text, and their bits add up.
 7. Damaged bits never crash or hang the decoder.
+
+## Other rules
+- Of two paths with the same number of bits, either may be chosen, but always the same one for the
+  same modes and text.
+- A character is a Unicode code point. Nothing is normalized, and case matters.
+- A mode that no switch leads to is allowed. A character that only it has is refused as `:no_path`.
+- Decoding ignores everything after an end code, so it reads a QR code's pad bytes as padding.
+- Decoding accepts a count of 0, and paths that aren't the cheapest.
+- Bits that stop partway through a word are padding only if they could begin that mode's end code or
+  one of its latches. Otherwise they're refused as `:truncated`.
