@@ -1,8 +1,9 @@
 // How many bits a text takes, and which texts are refused.
 
 import mixedmodes { Mode, Scheme, Unencodable, counted, latch, shift }
+import ./drawn { Scale, draw }
 import ./model
-import ./samples { labels, qr, random_modes, random_text }
+import ./samples { labels, qr }
 
 test "a shift suits one character, and a latch suits several" {
   scheme = Scheme(labels())
@@ -62,10 +63,10 @@ test "a character that no path gets past is reported by position" {
 }
 
 test "it agrees with a slow model, on random modes" (seed: u64) {
-  modes = random_modes(seed)
+  sample = draw(seed, each(Scale.all))
+  modes = sample.modes
   scheme = Scheme(modes)
-  for round in 0..5 {
-    text = random_text(seed +% u64(round))
+  for text in sample.texts {
     characters = text.char_list()
     costs = model.prefix_costs(modes, characters)
     uncovered = characters.find_where(c => not modes.any(mode => mode.alphabet.char_list().has(c)))

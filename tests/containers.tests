@@ -1,7 +1,8 @@
 // Choosing a container, and filling it.
 
 import mixedmodes { Mode, Scheme, TooLong, Unencodable, latch }
-import ./samples { bytes_of, labels, qr, random_modes, random_text }
+import ./drawn { Scale, draw }
+import ./samples { bytes_of, labels, qr }
 
 test "the smallest container that fits is chosen, in whatever order they're given" {
   encoded = Scheme(labels()).encode_to_fit("ABC", [64, 8, 32, 14, 32])
@@ -54,11 +55,15 @@ test "the capacities of a version 1 QR code, at its lowest error correction" {
 }
 
 test "any container gives back the text, and no smaller one would do" (seed: u64, sizes: List<u8>) {
-  scheme = Scheme(random_modes(seed))
-  capacities = sizes.map(size => Size(size))
-  for round in 0..5 {
-    text = random_text(seed +% u64(round))
+  scale = each(Scale.all)
+  sample = draw(seed, scale)
+  scheme = Scheme(sample.modes)
+  for text in sample.texts {
     needed = scheme.bits_needed(text) catch _ { continue }
+
+    // A long text gets containers near its own size, since it would fit in none of the others.
+    smallest = if scale is :large { max(0, needed - 16) } else { 0 }
+    capacities = sizes.map(size => Size(smallest + size))
     if capacities.all(size => size < needed) {
       expect scheme.encode_to_fit(text, capacities) fails TooLong(problem)
         and problem.bits_needed == needed

@@ -1,7 +1,8 @@
 // Reading bits back, whether they're whole, padded, cut short or made up.
 
 import mixedmodes { Damaged, Mode, Scheme, counted }
-import ./samples { bytes_of, labels, qr, random_modes, random_text }
+import ./drawn { Scale, draw }
+import ./samples { bytes_of, labels, qr }
 
 test "a label with every kind of switch reads back" {
   scheme = Scheme(labels())
@@ -16,9 +17,9 @@ test "a real QR code's data is read, and its pad bytes are ignored" {
 }
 
 test "a text reads back with all, some or none of its padding" (seed: u64) {
-  scheme = Scheme(random_modes(seed))
-  for round in 0..5 {
-    text = random_text(seed +% u64(round))
+  sample = draw(seed, each(Scale.all))
+  scheme = Scheme(sample.modes)
+  for text in sample.texts {
     encoded = scheme.encode(text) catch _ { continue }
     expect encoded.bit_count == scheme.bits_needed(text)
     expect encoded.bytes.size == encoded.bit_count.ceil_div(8)
@@ -92,7 +93,7 @@ test "an empty counted segment has no characters" {
 
 // This takes the decoder as the meaning of the modes, so it shares nothing with the planner.
 test "no string of up to 10 bits says a text in fewer bits than the encoder does" (seed: u64) {
-  scheme = Scheme(random_modes(seed))
+  scheme = Scheme(draw(seed, :small).modes)
   for size in 0..=10 {
     for number in 0..1 << size {
       bytes = u16(number << (16 - size)).be_bytes()
@@ -106,7 +107,7 @@ test "any bytes are either refused, or a text that the modes can write" (
   seed: u64,
   bytes: List<u8>,
 ) {
-  scheme = Scheme(random_modes(seed))
+  scheme = Scheme(draw(seed, each(Scale.all)).modes)
   text = scheme.decode(bytes) catch damaged {
     expect damaged.position < 8 * bytes.size
     return

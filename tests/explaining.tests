@@ -1,7 +1,8 @@
 // The segments that are reported, and that they're the ones in the bits.
 
 import mixedmodes { Scheme, Segment }
-import ./samples { labels, qr, random_modes, random_text }
+import ./drawn { Scale, draw }
+import ./samples { labels, qr }
 
 test "each kind of segment is explained" {
   expect Scheme(labels()).encode_to_fit("BIN#A4217/é😀 ofX", [64, 128]).explain() == """
@@ -29,10 +30,10 @@ test "a character that can't be printed doesn't break the table" {
 }
 
 test "the bits up to the end of each segment decode to the text up to there" (seed: u64) {
-  modes = random_modes(seed)
+  sample = draw(seed, each(Scale.all))
+  modes = sample.modes
   scheme = Scheme(modes)
-  for round in 0..5 {
-    text = random_text(seed +% u64(round))
+  for text in sample.texts {
     encoded = scheme.encode(text) catch _ { continue }
     var so_far = "", bit_count = 0, lasting = modes[0].name
     for segment in encoded.segments {

@@ -1,7 +1,6 @@
 // Modes for the other tests to use.
 
 import mixedmodes { Mode, Switch, counted, latch, shift }
-import random
 
 // The numeric, alphanumeric and byte modes of a QR code, with the counts of versions 1 to 9 unless
 // others are given.
@@ -52,56 +51,6 @@ pub fn labels() -> List<Mode> {
     },
     Mode { name: "signs", width: 3, alphabet: "-/.#€é!😀" },
   ]
-}
-
-const letters = ['a', 'b', 'c', 'é']
-
-// Returns one to four small modes whose alphabets overlap. Their codes are anywhere among their
-// words, and some texts have no path through them.
-pub fn random_modes(seed: u64) -> List<Mode> {
-  var rng = random.new(seed)
-  mode_count = 1 + rng.below(4)
-  List.filled_by(mode_count, number => random_mode(edit rng, number, mode_count))
-}
-
-fn random_mode(edit rng: random.Rng, number: Int, mode_count: Int) -> Mode {
-  var alphabet = letters.filter(_ => rng.below(3) > 0)
-  rng.shuffle(edit alphabet)
-  group_size = [1, 1, 2, 3][rng.below(4)]
-  switch_count = rng.below(5)
-  width = max(1, (alphabet.size.pow(group_size) + switch_count).bit_width()) + rng.below(2)
-
-  var codes = List.filled_by(1 << width, code => code)
-  rng.shuffle(edit codes)
-  switches = List.filled_by(switch_count, i => {
-    to = "mode {rng.below(mode_count)}"
-    match rng.below(4) {
-      0 => shift(codes[i], to)
-      1 => counted(codes[i], to, 1 + rng.below(3))
-      else => latch(codes[i], to)
-    }
-  })
-
-  has_end_code = rng.below(2) == 0 or not switches.any(switch => switch.kind is :latch)
-  Mode {
-    name: "mode {number}",
-    width,
-    alphabet: Text.from_chars(alphabet),
-    group_size,
-    switches,
-    end_code: if has_end_code { codes[switch_count] } else { none },
-  }
-}
-
-// Returns up to twelve of the characters that `random_modes` uses, often with runs.
-pub fn random_text(seed: u64) -> Text {
-  var rng = random.new(~seed), text = "", letter = 'a'
-  for _ in 0..rng.below(13) {
-    if rng.below(2) == 0 { letter = letters[rng.below(4)] }
-    text.push_char(letter)
-  }
-
-  text
 }
 
 // Returns the bytes for a text of 0s and 1s, which may have spaces. A last byte that's short is
