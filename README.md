@@ -55,7 +55,8 @@ try `tmp/demo "BIN A-7" "50% OFF"`.
 ## Modes
 A mode is a series of words of `width` bits, and a message starts in the first mode. Each word is
 one of the mode's codes, or else a group of `group_size` characters, which is 1 unless you say
-otherwise. Groups take the words that the codes leave, from the lowest up, in the alphabet's order.
+otherwise. Groups take the words that the codes leave, from the lowest up, in the alphabet's order,
+so "aa" comes before "ab", and that before "ba".
 
 | Code | What follows it |
 |-|-|
@@ -65,12 +66,14 @@ otherwise. Groups take the words that the codes leave, from the lowest up, in th
 | `end_code` | Only padding |
 
 After a shift or a count, a group can be short, and then takes the fewest bits that hold it. So the
-digits above take 10 bits for three, 7 for two and 4 for one. A mode that's latched into only has
-full groups. Widths and group sizes go from 1 to 62.
+digits above take 10 bits for three, 7 for two and 4 for one. Only the last group is short, and it's
+numbered from 0 with no words left for codes. A mode that's latched into only has full groups.
+Widths and group sizes go from 1 to 62.
 
 Padding is latches until a mode has an end code, and then that code and zeros, cut off where the
-container ends. It needs no room of its own, so a text of 40 bits fits in 40. For that, the first
-mode and each mode that a latch leads to must have an end code or a latch.
+container's last byte ends. Of a mode's latches, it takes the one that's declared first. It needs no
+room of its own, so a text of 40 bits fits in 40. For that, the first mode and each mode that a
+latch leads to must have an end code or a latch.
 
 ## Calls
 | Call | What it returns | It fails with |

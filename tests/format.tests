@@ -1,6 +1,8 @@
-// The exact bits, from published examples and worked by hand.
+// The exact bits: from published examples, worked by hand, and as a second reader sees them.
 
 import mixedmodes { Mode, Scheme, latch }
+import ./drawn { Scale, draw }
+import ./layout { digits_of }
 import ./samples { bytes_of, labels, qr }
 
 test "the numeric and alphanumeric examples in the QR code standard" {
@@ -37,4 +39,31 @@ test "padding is the end code and zeros, or latches where there's no end code" {
 
   // These fill their bytes, so they have no padding at all.
   expect scheme.encode("#").bytes == bytes_of("11101 011")
+}
+
+test "the padding takes the latch that's declared first, and an end code before any latch" {
+  scheme = Scheme([
+    Mode { name: "a", width: 3, switches: [latch(6, to: "b"), latch(1, to: "a")] },
+    Mode { name: "b", width: 2, switches: [latch(1, to: "a")], end_code: 2 },
+  ])
+
+  expect scheme.encode_to_fit("", [8]).bytes == bytes_of("110 10 000")
+}
+
+test "a second reader finds the text, the segments and then the padding" (seed: u64, spare: u8) {
+  sample = draw(seed, each(Scale.all))
+  scheme = Scheme(sample.modes)
+  for text in sample.texts {
+    needed = scheme.bits_needed(text) catch _ { continue }
+    plain = scheme.encode(text)
+    fitted = scheme.encode_to_fit(text, [needed + spare])
+    expect fitted.segments == plain.segments
+    for encoded in [plain, fitted] {
+      digits = digits_of(encoded.bytes)
+      reading = layout.read(sample.modes, digits[..needed])
+      expect reading.text == text and reading.segments == encoded.segments
+      expect reading.segments.sum(segment => segment.switch_bits + segment.text_bits) == needed
+      expect digits[needed..] == layout.padding(sample.modes, reading.mode, digits.size - needed)
+    }
+  }
 }

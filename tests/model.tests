@@ -48,7 +48,7 @@ fn moves(modes: [Mode], mode: Mode, rest: [Char]) -> List<Move> {
   found
 }
 
-fn named(modes: [Mode], name: Str) -> Mode {
+pub fn named(modes: [Mode], name: Str) -> Mode {
   modes.first_where(mode => mode.name == name) else panic("no mode is named {name}")
 }
 
@@ -58,7 +58,7 @@ fn writable(mode: Mode, rest: [Char]) -> Int {
   rest.find_where(character => not alphabet.has(character)) else rest.size
 }
 
-fn run_bits(mode: Mode, count: Int) -> Int {
+pub fn run_bits(mode: Mode, count: Int) -> Int {
   short_groups = mode.alphabet.char_count().pow(count % mode.group_size)
   var bits = 0
   while 1 << bits < short_groups { bits += 1 }
