@@ -1,7 +1,9 @@
 // Reading bits back, whether they're whole, padded, cut short or made up.
 
 import mixedmodes { Damaged, Mode, Scheme, counted }
+import random
 import ./drawn { Scale, draw }
+import ./layout { digits_of }
 import ./samples { bytes_of, labels, qr }
 
 test "a label with every kind of switch reads back" {
@@ -114,4 +116,53 @@ test "any bytes are either refused, or a text that the modes can write" (
   }
 
   expect scheme.bits_needed(text) <= 8 * bytes.size
+}
+
+// The text, or the reason and the position, have to be just what the second reader finds.
+fn expect_same_reading(scheme: Scheme, modes: [Mode], digits: Str) {
+  // The bits past the end are ones, which the decoder mustn't look at.
+  bytes = bytes_of("{digits}11111111")
+  reading = layout.read(modes, digits) catch damaged {
+    expect scheme.decode_bits(bytes, digits.size) fails problem and problem == damaged
+    return
+  }
+
+  expect scheme.decode_bits(bytes, digits.size) == reading.text
+}
+
+test "every string of up to 8 bits is read or refused as the second reader does it" (seed: u64) {
+  modes = draw(seed, :small).modes
+  scheme = Scheme(modes)
+  for byte in 0..256 {
+    for size in 0..=8 {
+      if byte % (1 << (8 - size)) == 0 {
+        expect_same_reading(scheme, modes, digits_of([u8(byte)])[..size])
+      }
+    }
+  }
+}
+
+type Harm = cut | flip | drop | insert
+
+fn harmed(digits: Str, harm: Harm, at: Int) -> Text {
+  (before, bit, after) = (digits[..at], digits[at..at + 1], digits[at + 1..])
+  match harm {
+    :cut => before
+    :flip => "{before}{if bit == "0" { 1 } else { 0 }}{after}"
+    :drop => "{before}{after}"
+    :insert => "{before}{bit}{bit}{after}"
+  }
+}
+
+test "a damaged message is read or refused as the second reader does it" (seed: u64) {
+  sample = draw(seed, each(Scale.all))
+  scheme = Scheme(sample.modes)
+  var rng = random.new(seed)
+  for text in sample.texts {
+    digits = digits_of(scheme.encode(text).bytes) catch _ { continue }
+    if digits.is_empty() { continue }
+    for harm in Harm.all {
+      expect_same_reading(scheme, sample.modes, harmed(digits, harm, rng.below(digits.size)))
+    }
+  }
 }
