@@ -106,7 +106,7 @@ pub fn padding(modes: [Mode], last_mode: Mode, size: Int) -> Text {
   digits[..size]
 }
 
-fn codes(mode: Mode) -> List<Int> {
+pub fn codes(mode: Mode) -> List<Int> {
   var all: List<Int> = mode.switches.map(switch => switch.code)
   if mode.end_code is some(code) { all.push(code) }
   all

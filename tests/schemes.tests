@@ -1,6 +1,9 @@
 // Which sets of modes are accepted, and what's said of those that aren't.
 
-import mixedmodes { Mode, Scheme, SchemeError, counted, latch, shift }
+import mixedmodes { Mode, ModeProblem, Scheme, SchemeError, counted, latch, shift }
+import random
+import ./drawn { Scale, draw }
+import ./layout { codes }
 
 fn digits() -> Mode {
   Mode { name: "digits", width: 4, alphabet: "0123456789", end_code: 15 }
@@ -72,3 +75,124 @@ test "a mode that a message can stop in needs a way to pad" {
   // A latch pads as well as an end code does.
   expect Scheme([Mode { ..digits(), end_code: none, switches: [latch(15, to: "digits")] }]) succeeds
 }
+
+// ## Drawn modes, good and bad
+
+// Returns all that's wrong with some modes, by the rules in README.md. It calls nothing in the
+// package.
+fn faults(modes: [Mode]) -> List<SchemeError> {
+  if modes.is_empty() { return [:no_modes] }
+
+  var found = List<SchemeError>()
+  for position, mode in modes {
+    if modes.count(other => other.name == mode.name) > 1 { found.push(:repeated_name(mode.name)) }
+    for problem in problems(modes, mode, position == 0) { found.push(:in_mode(mode.name, problem)) }
+  }
+
+  found
+}
+
+fn problems(modes: [Mode], mode: Mode, is_first: Bool) -> List<ModeProblem> {
+  var found = List<ModeProblem>()
+  alphabet = mode.alphabet.char_list()
+  for character in alphabet {
+    if alphabet.count(other => other == character) > 1 {
+      found.push(:repeated_character(character))
+    }
+  }
+
+  for switch in mode.switches {
+    if modes.all(other => other.name != switch.to) { found.push(:unknown_mode(switch.to)) }
+  }
+
+  taken = codes(mode)
+  for code in taken {
+    if taken.count(other => other == code) > 1 { found.push(:repeated_code(code)) }
+    if code.bit_width() > mode.width { found.push(:code_too_wide(code)) }
+  }
+
+  var groups: i128 = 1
+  for _ in 0..mode.group_size { groups = min(groups * alphabet.size, 1 << 64) }
+  if groups + taken.size > 1 << mode.width { found.push(:too_narrow) }
+
+  latches = modes.flat_map(other => other.switches.filter(switch => switch.kind is :latch))
+  can_pad = mode.end_code is not none or mode.switches.any(switch => switch.kind is :latch)
+  if not can_pad and (is_first or latches.any(switch => switch.to == mode.name)) {
+    found.push(:no_padding)
+  }
+
+  found
+}
+
+// An edit that may spoil a mode, or may leave it only just good.
+type Edit =
+  | narrow
+  | fill_alphabet
+  | add_character
+  | grow_group
+  | drop_end_code
+  | drop_latches
+  | highest_end_code
+  | too_high_end_code
+  | copy_code
+  | misname_switch
+  | rename
+  | remove
+
+fn apply(edit rng: random.Rng, edit modes: List<Mode>, change: Edit) {
+  if modes.is_empty() { return }
+  (position, other_name) = (rng.below(modes.size), "mode {rng.below(modes.size + 1)}")
+  edit mode = modes[position]
+  match change {
+    :narrow => mode.width = max(1, mode.width - 1)
+    :fill_alphabet => if mode.width <= 8 {
+      size = max(0, (1 << mode.width) - codes(mode).size + rng.below(2))
+      mode.alphabet = Text.from_chars(List.filled_by(size, i => Char(u8(i % 256))))
+      mode.group_size = 1
+    }
+    :add_character => mode.alphabet += ["a", "é", "!"][rng.below(3)]
+    :grow_group => mode.group_size = min(62, mode.group_size + [1, 61][rng.below(2)])
+    :drop_end_code => mode.end_code = none
+    :drop_latches => {
+      mode.switches.retain(switch => switch.kind is not :latch)
+      mode.end_code = none
+    }
+    :highest_end_code => mode.end_code = (1 << mode.width) - 1
+    :too_high_end_code => mode.end_code = [1 << mode.width, Int.max_value()][rng.below(2)]
+    :copy_code => if rng.choice(codes(mode)) is some(code) {
+      mode.switches.push(shift(code, to: mode.name))
+    }
+    :misname_switch => if not mode.switches.is_empty() {
+      mode.switches[rng.below(mode.switches.size)].to = other_name
+    }
+    :rename => mode.name = other_name
+    :remove => _ = modes.remove(position)
+  }
+}
+
+fn expect_fair_verdict(modes: [Mode]) {
+  found = faults(modes)
+  if found.is_empty() {
+    expect Scheme(modes) succeeds
+  } else {
+    expect Scheme(modes) fails problem and found.has(problem)
+  }
+}
+
+test "modes are accepted just if nothing's wrong, and else a real fault is named" (seed: u64) {
+  modes = draw(seed, each(Scale.all)).modes
+  expect faults(modes) == [] and Scheme(modes) succeeds
+
+  var rng = random.new(seed)
+  for change in Edit.all {
+    var changed = copy modes
+    apply(edit rng, edit changed, change)
+    expect_fair_verdict(changed)
+
+    // A second edit may add a fault, or mend the first.
+    apply(edit rng, edit changed, Edit.all[rng.below(Edit.all.size)])
+    expect_fair_verdict(changed)
+  }
+}
+
+test "any modes at all get a fair verdict" (modes: List<Mode>) { expect_fair_verdict(modes) }
