@@ -44,6 +44,15 @@ pub type Scheme { tables: List<Table> }
 // A message starts in the first of the modes. This fails if they could be read in two ways, or
 // leave no way to pad a message.
 pub fn Scheme.new(declared: [Mode]) -> Scheme fails SchemeError {
+  claim never panics
+  claim terminates
+
+  // Modes are refused just if they have a fault, and the one that's named is real.
+  claim if fails fault { modes.have_fault(declared, fault) }
+  claim if succeeds {
+    every fault: SchemeError { not modes.have_fault(declared, fault) }
+  }
+
   // What's proved of the tables is true of the modes that were declared.
   claim if succeeds { tables.stand_for(result.tables, declared) }
 

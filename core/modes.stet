@@ -65,3 +65,62 @@ pub fn show_character(character: Char) -> Text {
   number = "U+{Int(character).hex(4).upper_ascii()}"
   if character.is_unsafe_to_print() { number } else { "'{character}' ({number})" }
 }
+
+// ## What the claims are written in
+
+// The modes really have this fault.
+pub spec fn have_fault(modes: [Mode], fault: SchemeError) -> Bool {
+  match fault {
+    :no_modes => modes.size == 0
+    :repeated_name(name) => any j, mode in modes {
+      mode.name == name and any i in 0..j { modes[i].name == name }
+    }
+    :in_mode(name, problem) => any position, mode in modes {
+      mode.name == name and has_problem(modes, position, problem)
+    }
+  }
+}
+
+pub spec fn has_problem(modes: [Mode], position: Int, problem: ModeProblem) -> Bool {
+  mode = modes.get(position) else return false
+  match problem {
+    :unknown_mode(name) => mode.switches_to(name) and every other in modes { other.name != name }
+    :no_padding =>
+      not mode.can_pad() and (position == 0 or any other in modes { other.latches_to(mode.name) })
+    else => mode.has_own_problem(problem)
+  }
+}
+
+// These are the problems that don't depend on the other modes.
+pub spec fn Mode.has_own_problem(self, problem: ModeProblem) -> Bool {
+  characters = utf8_chars(@alphabet)
+  match problem {
+    :repeated_character(character) => has_twice(characters, Int(u32(character)))
+    :repeated_code(code) => @codes().count_of(code) > 1
+    :code_too_wide(code) => @codes().has(code) and code >= 1 << @width
+    :too_narrow => characters.size.power(@group_size) + @codes().size > 1 << @width
+    :unknown_mode(_) | :no_padding => false
+  }
+}
+
+spec fn has_twice(items: [Int], item: Int) -> Bool {
+  any j in 0..items.size {
+    items[j] == item and any i in 0..j { items[i] == item }
+  }
+}
+
+pub spec fn Mode.codes(self) -> [Int] {
+  @switches.map(switch => Int(switch.code)) + if @end_code is some(code) { [Int(code)] } else { [] }
+}
+
+pub spec fn Mode.switches_to(self, name: Str) -> Bool {
+  any switch in @switches { switch.to == name }
+}
+
+spec fn Mode.latches_to(self, name: Str) -> Bool {
+  any switch in @switches { switch.kind is :latch and switch.to == name }
+}
+
+spec fn Mode.can_pad(self) -> Bool {
+  @end_code is not none or any switch in @switches { switch.kind is :latch }
+}

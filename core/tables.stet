@@ -1,7 +1,9 @@
 // Checks a user's modes, and turns them into tables that are ready for use.
 
 import ./bits { Width }
-import ./modes { Code, FieldWidth, GroupSize, Mode, ModeProblem, SchemeError, SwitchKind }
+import ./modes {
+  Code, FieldWidth, GroupSize, Mode, ModeProblem, SchemeError, SwitchKind, have_fault,
+}
 
 // A switch whose target is a position in the list of tables.
 pub data Link { code: Code, kind: SwitchKind, target: Size }
@@ -34,12 +36,17 @@ pub type Table {
 // Returns a table for each mode, in the same order. A message starts in the first.
 pub fn compile(modes: [Mode]) -> List<Table> fails SchemeError {
   claim if succeeds { is_sound(result) and stand_for(result, modes) }
+  claim if fails fault { have_fault(modes, fault) }
+  claim if succeeds {
+    every fault: SchemeError { not have_fault(modes, fault) }
+  }
 
   if modes.is_empty() { fail :no_modes }
 
   var positions = Map<Text, Size>()
   for position, mode in modes {
     invariant every name, at in positions { at < position and modes[at].name == name }
+    invariant every i in 0..position { positions.get(modes[i].name) == i }
 
     if positions.put(mode.name, position) is not none { fail :repeated_name(mode.name) }
   }
@@ -48,6 +55,7 @@ pub fn compile(modes: [Mode]) -> List<Table> fails SchemeError {
   for position, mode in modes {
     invariant tables.size == position
     invariant every i, table in tables { table.stands_for(modes[i], modes) }
+    invariant every i in 0..position { is_good_alone(modes[i]) }
 
     tables.push(Table.new(mode, positions) catch problem { fail :in_mode(mode.name, problem) })
   }
@@ -60,7 +68,15 @@ pub fn compile(modes: [Mode]) -> List<Table> fails SchemeError {
 
 // A message can only stop in the first mode, or in one that a latch leads to.
 fn require_padding_after_latches(table: Table, tables: [Table]) fails SchemeError {
+  proved require every link in table.links { link.target < tables.size }
   claim if succeeds { table.latches_can_pad(tables) }
+  claim if fails fault {
+    any link in table.links {
+      link.kind is :latch
+        and not tables[link.target].can_pad()
+        and fault == :in_mode(tables[link.target].name, :no_padding)
+    }
+  }
 
   for link in table.links {
     if link.kind is :latch { require_padding(tables[link.target]) }
@@ -69,6 +85,7 @@ fn require_padding_after_latches(table: Table, tables: [Table]) fails SchemeErro
 
 fn require_padding(table: Table) fails SchemeError {
   claim succeeds == table.can_pad()
+  claim if fails fault { fault == :in_mode(table.name, :no_padding) }
 
   if table.end_code is none and table.first_latch() is none {
     fail :in_mode(table.name, :no_padding)
@@ -80,6 +97,11 @@ fn Table.new(mode: Mode, positions: Map<Text, Size>) -> Table fails ModeProblem 
     result.has_shape_of(mode) and are_resolved(result.links, mode, positions)
   }
 
+  claim if succeeds { is_good_alone(mode) }
+  claim if fails problem {
+    mode.has_own_problem(problem) or is_unknown(problem, mode, positions)
+  }
+
   alphabet = mode.alphabet.char_list()
   digits = number_characters(alphabet)
   links = resolve_switches(mode, positions)
@@ -87,6 +109,7 @@ fn Table.new(mode: Mode, positions: Map<Text, Size>) -> Table fails ModeProblem 
 
   group_count = alphabet.size.checked_pow(mode.group_size) else fail :too_narrow
   if group_count > (1 << mode.width) - codes.size { fail :too_narrow }
+  proof short_groups_fit(alphabet.size, mode.group_size)
 
   Table {
     name: mode.name,
@@ -103,6 +126,11 @@ fn Table.new(mode: Mode, positions: Map<Text, Size>) -> Table fails ModeProblem 
 
 fn number_characters(alphabet: [Char]) -> Map<Char, Size> fails ModeProblem {
   claim if succeeds { is_numbering(result, alphabet) }
+  claim if fails problem {
+    problem is :repeated_character(character) and any j in 0..alphabet.size {
+      alphabet[j] == character and any i in 0..j { alphabet[i] == character }
+    }
+  }
 
   var digits = Map<Char, Size>()
   for digit, character in alphabet {
@@ -114,6 +142,7 @@ fn number_characters(alphabet: [Char]) -> Map<Char, Size> fails ModeProblem {
 
 fn resolve_switches(mode: Mode, positions: Map<Text, Size>) -> List<Link> fails ModeProblem {
   claim if succeeds { are_resolved(result, mode, positions) }
+  claim if fails problem { is_unknown(problem, mode, positions) }
 
   var links = List<Link>()
   for switch in mode.switches {
@@ -131,6 +160,17 @@ fn sorted_codes(links: [Link], end_code: Code?, width: FieldWidth) -> List<Code>
 
   claim if succeeds {
     are_distinct(links, end_code) and lists_codes(result, links, end_code)
+  }
+
+  claim if fails problem {
+    (problem is :repeated_code(code) and codes_of(links, end_code).count_of(code) > 1)
+      or (problem is :code_too_wide(code)
+        and codes_of(links, end_code).has(code)
+        and code >= 1 << width)
+  }
+
+  claim if succeeds {
+    every code: Int { codes_of(links, end_code).count_of(code) <= 1 }
   }
 
   var codes: List<Code> = links.map(link => link.code)
@@ -234,7 +274,22 @@ spec fn are_distinct(links: [Link], end_code: Code?) -> Bool {
 }
 
 spec fn lists_codes(codes: [Code], links: [Link], end_code: Code?) -> Bool {
-  (every link in links { codes.has(link.code) }) and if end_code is some(code) { codes.has(code) }
+  codes.size == codes_of(links, end_code).size
+    and (every code in codes { codes_of(links, end_code).has(code) })
+    and (every link in links { codes.has(link.code) })
+    and if end_code is some(code) { codes.has(code) }
+}
+
+spec fn codes_of(links: [Link], end_code: Code?) -> [Int] {
+  links.map(link => Int(link.code)) + if end_code is some(code) { [Int(code)] } else { [] }
+}
+
+spec fn is_good_alone(mode: Mode) -> Bool {
+  every problem: ModeProblem { not mode.has_own_problem(problem) }
+}
+
+spec fn is_unknown(problem: ModeProblem, mode: Mode, positions: Map<Text, Size>) -> Bool {
+  problem is :unknown_mode(name) and mode.switches_to(name) and not positions.has(name)
 }
 
 pub spec fn Table.has_all(self, characters: [Char]) -> Bool {
@@ -257,4 +312,11 @@ pub spec fn Table.run_bits(self, size: Int) -> Int {
 
   if size <= 0 { return 0 }
   if size < @group_size { @group_bits(size) } else { @width + @run_bits(size - @group_size) }
+}
+
+// There are no more short groups than full ones, apart from the one with no characters.
+proof fn short_groups_fit(base: Size, group_size: GroupSize) {
+  claim every size in 0..group_size { 0 <= base.power(size) <= max(1, base.power(group_size)) } by {
+    if base > 0 { power_grows_with_exponent(base, size, group_size) }
+  }
 }
