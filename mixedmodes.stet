@@ -227,6 +227,11 @@ fn Scheme.cheapest_path(self, text: [Char]) -> Path fails Unencodable {
 }
 
 fn Unencodable.at(text: [Char], position: Size, reason: Reason) -> Unencodable {
+  claim result.position == position
+    and result.character == text[position]
+    and result.reason == reason
+  claim is_size_in_bytes(result.offset, text[..position])
+
   offset = Text.from_chars(text[..position]).size
   Unencodable { character: text[position], position, offset, reason }
 }
@@ -263,16 +268,20 @@ spec fn Scheme.is_fewest(self, text: [Char], bit_count: Int) -> Bool {
 spec fn Scheme.is_fair_refusal(self, text: [Char], problem: Unencodable) -> Bool {
   (every path: List<Step> { not spells(@tables, text, path) })
     and text.get(problem.position) == problem.character
+    and is_size_in_bytes(problem.offset, text[..problem.position])
     and match problem.reason {
       :uncovered => not @has(problem.character) and every i in 0..problem.position { @has(text[i]) }
-      :no_path => (every character in text { @has(character) }) and every path: List<Step> {
-        if steps.is_path(@tables, text, path) {
-          steps.position_after(path, path.size) <= problem.position
-        }
-      }
+      :no_path => (every character in text { @has(character) })
+        and steps.paths_stop_at(@tables, text, problem.position)
     }
 }
 
 spec fn Scheme.has(self, character: Char) -> Bool {
   any table in @tables { table.alphabet.has(character) }
+}
+
+spec fn is_size_in_bytes(size: Int, characters: [Char]) -> Bool {
+  any text: Text {
+    utf8_chars(text) == characters.map(character => Int(u32(character))) and text.size == size
+  }
 }

@@ -6,7 +6,10 @@
 
 part planner_proof
 
-import ./steps { Step, covers, is_path, longest_run, mode_after, path_bits, position_after, spells }
+import ./steps {
+  Step, Walk, covers, is_path, longest_run, mode_after, path_bits, paths_stop_at, position_after,
+  spells,
+}
 import ./tables { Link, Table, is_sound }
 
 pub data Path { steps: List<Step>, cost: Int }
@@ -35,15 +38,18 @@ pub fn cheapest_path(tables: [Table], text: [Char]) -> Path fails Stuck {
   }
 
   claim if fails stuck {
-    stuck.position < text.size and every other: List<Step> {
-      if is_path(tables, text, other) { position_after(other, other.size) <= stuck.position }
-    }
+    stuck.position < text.size and paths_stop_at(tables, text, stuck.position)
   }
 
   var search = Search { tables, text, rows: [] }
   search.fill_rows()
   proof no_path_is_cheaper(tables, text, search.rows)
-  mode = cheapest_mode(search.rows[text.size]) else fail Stuck { position: search.last_reached() }
+  mode = cheapest_mode(search.rows[text.size]) else {
+    position = search.last_reached()
+    proof paths_stop_at_last_reached(tables, text, search.rows, position)
+    fail Stuck { position }
+  }
+
   search.trace_back(mode)
 }
 
@@ -180,6 +186,9 @@ fn cheapest_mode(row: Row) -> Size? {
 }
 
 fn Search.last_reached(self) -> Size {
+  claim result < @rows.size and is_reached(@rows[result])
+  claim every later in result + 1..@rows.size { not is_reached(@rows[later]) }
+
   @rows.find_last_where(row => row.any(arrival => arrival is not none))
     else panic("the empty path arrives in the first row")
 }

@@ -175,6 +175,34 @@ proof fn path_is_matched(tables: [Table], text: [Char], rows: [Row], path: [Step
   if path.size > 0 { path_is_matched(tables, text, rows, path[..path.size - 1]) }
 }
 
+spec fn is_reached(row: [Arrival?]) -> Bool {
+  any arrival in row { arrival is not none }
+}
+
+proof fn paths_stop_at_last_reached(tables: [Table], text: [Char], rows: [Row], position: Size) {
+  require is_filled(tables, text, rows), rows.size == text.size + 1
+  require position < rows.size, is_reached(rows[position])
+  require every later in position + 1..rows.size { not is_reached(rows[later]) }
+  claim paths_stop_at(tables, text, position)
+
+  no_path_is_cheaper(tables, text, rows)
+  if rows[position].find_where(arrival => arrival is not none) is some(mode) {
+    prove is_path(tables, text, walk_to(tables, text, rows, position, mode).steps)
+  }
+}
+
+// The path that an arrival is the end of.
+spec fn walk_to(tables: [Table], text: [Char], rows: [Row], position: Int, mode: Int) -> Walk {
+  require is_filled(tables, text, rows), cell(rows, position, mode) is not none
+  decreases cell(rows, position, mode)?.cost else 0
+  claim is_path(tables, text, result.steps)
+  claim position_after(result.steps, result.steps.size) == position
+  claim mode_after(result.steps, result.steps.size) == mode
+
+  step = cell(rows, position, mode)?.step else return Walk { steps: [] }
+  Walk { steps: walk_to(tables, text, rows, step.start, step.mode).steps + [step] }
+}
+
 // These are the last steps of a path, with the last one first. They start at this position and
 // mode.
 spec fn leads_back_to(

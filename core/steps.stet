@@ -54,6 +54,19 @@ pub spec fn is_path(tables: [Table], text: [Char], path: [Step]) -> Bool {
   }
 }
 
+// Some path gets as far as this position, and none gets further.
+pub spec fn paths_stop_at(tables: [Table], text: [Char], position: Int) -> Bool {
+  (any walk: Walk {
+    is_path(tables, text, walk.steps) and position_after(walk.steps, walk.steps.size) == position
+  })
+    and every path: List<Step> {
+      if is_path(tables, text, path) { position_after(path, path.size) <= position }
+    }
+}
+
+// A path that's never built, so it needn't be shown to fit in a List.
+pub spec data Walk { steps: List<Step> }
+
 pub spec fn position_after(path: [Step], count: Int) -> Int {
   if 0 < count <= path.size { path[count - 1].end } else { 0 }
 }
