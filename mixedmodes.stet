@@ -183,6 +183,9 @@ pub fn Scheme.decode(self, bytes: [u8]) -> Text fails Damaged {
     if @means(bytes, 8 * bytes.size, text) { succeeds and result == text }
   }
 
+  claim if succeeds { @means(bytes, 8 * bytes.size, result) }
+  claim if fails damaged { @has_damage(bytes, 8 * bytes.size, damaged) }
+
   @decode_bits(bytes, 8 * bytes.size)
 }
 
@@ -194,6 +197,9 @@ pub fn Scheme.decode_bits(self, bytes: [u8], bit_count: Size) -> Text fails Dama
   claim every text: Text {
     if @means(bytes, bit_count, text) { succeeds and result == text }
   }
+
+  claim if succeeds { @means(bytes, bit_count, result) }
+  claim if fails damaged { @has_damage(bytes, bit_count, damaged) }
 
   input = bits.from_bytes(bytes)
   if bit_count > input.size { fail Damaged { position: input.size, reason: :truncated } }
@@ -243,6 +249,16 @@ spec fn Scheme.means(self, bytes: [u8], bit_count: Int, text: Str) -> Bool {
   0 <= bit_count <= 8 * bytes.size
     and reader.meaning(@tables, 0, bits.bits_of(bytes)[..bit_count]) is some(characters)
     and characters.map(character => Int(u32(character))) == utf8_chars(text)
+}
+
+// The report is of the first damage in those bits, or else says that there aren't that many.
+spec fn Scheme.has_damage(self, bytes: [u8], bit_count: Size, damaged: Damaged) -> Bool {
+  message = bits.bits_of(bytes)
+  if bit_count > message.size {
+    return damaged.position == message.size and damaged.reason is :truncated
+  }
+
+  reader.is_damaged(@tables, 0, message[..bit_count], damaged.position, damaged.reason)
 }
 
 // The bytes stand for this text with all, some or none of their padding.

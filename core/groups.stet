@@ -33,8 +33,8 @@ fn step_over(codes: [Code], value: Int) -> Int {
 
 // Returns the group of this size that a number stands for, or none if it stands for no group.
 pub fn from_number(table: Table, number: Int, size: Size) -> List<Char>? {
-  require number >= 0
-  claim if group_for(table, number, size) is some(group) { result == group }
+  require number >= 0, size > 0
+  claim if group_for(table, number, size) is some(group) { result == group } else { result is none }
 
   var value = number
   if size == table.group_size {

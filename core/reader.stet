@@ -28,12 +28,26 @@ type Input { rest: [Bool] }
 
 pub fn read(tables: [Table], message: [Bool]) -> List<Char> fails Damaged {
   proved require is_sound(tables)
-  claim if meaning(tables, 0, message) is some(expected) { succeeds and result == expected }
+  claim succeeds == (meaning(tables, 0, message) is not none)
+  claim if succeeds { meaning(tables, 0, message) == result }
+  claim if fails damaged {
+    is_damaged(tables, 0, message, damaged.position, damaged.reason)
+  }
 
   var text = List<Char>(), input = Input { rest: message }, mode: Size = 0
   loop {
-    invariant if meaning(tables, 0, message) is some(expected) {
-      meaning(tables, mode, input.rest) is some(remaining) and text + remaining == expected
+    invariant mode < tables.size and input.rest.size <= message.size
+    invariant if meaning(tables, mode, input.rest) is some(remaining) {
+      meaning(tables, 0, message) == text + remaining
+    } else {
+      meaning(tables, 0, message) is none
+    }
+
+    invariant every damaged: Damaged {
+      done = message.size - input.rest.size
+      if is_damaged(tables, mode, input.rest, damaged.position - done, damaged.reason) {
+        is_damaged(tables, 0, message, damaged.position, damaged.reason)
+      }
     }
 
     decreases input.rest.size
@@ -54,13 +68,18 @@ fn read_step(tables: [Table], mode: Size, edit input: Input, edit text: List<Cha
   proved require is_sound(tables), mode < tables.size
   claim if succeeds and result is some(next) { next < tables.size }
   claim if succeeds and result is not none { input.rest.size < old input.rest.size }
-  claim if meaning(tables, mode, old input.rest) is some(expected) {
-    succeeds
-      and if result is some(next) {
-        meaning(tables, next, input.rest) is some(remaining)
-          and text + remaining == old text + expected
+  claim if fails reason {
+    first_piece(tables, mode, old input.rest) fails found and found == reason
+  }
+
+  claim if succeeds {
+    first_piece(tables, mode, old input.rest) returns found
+      and if found is some(piece) {
+        result == piece.next_mode
+          and text == old text + piece.text
+          and input.rest == (old input.rest)[piece.size..]
       } else {
-        text == old text + expected
+        result is none and text == old text
       }
   }
 
@@ -90,7 +109,7 @@ fn read_step(tables: [Table], mode: Size, edit input: Input, edit text: List<Cha
 // Whether part of a word could be padding that was cut off. If it can't be, some text was lost.
 fn starts_padding(table: Table, part: [Bool]) -> Bool {
   require part.size < table.width
-  claim if could_be_padding(table, part) { result }
+  claim result == could_be_padding(table, part)
 
   missing = table.width - part.size
   value = bits.to_number(part)
@@ -101,14 +120,24 @@ fn starts_padding(table: Table, part: [Bool]) -> Bool {
 // The count comes from the input, so nothing is reserved for it. A false one runs out of bits.
 fn read_run(table: Table, count: Int, edit input: Input, edit text: List<Char>) fails Damage {
   claim input.rest.size <= old input.rest.size
-  claim if run_meaning(table, old input.rest, count) is some(run) {
-    succeeds and text == old text + run and input.rest == (old input.rest)[table.run_bits(count)..]
+  claim if fails reason {
+    run_meaning(table, old input.rest, count) fails found and found == reason
+  }
+
+  claim if succeeds {
+    run_meaning(table, old input.rest, count) returns run
+      and text == old text + run
+      and input.rest == (old input.rest)[table.run_bits(count)..]
   }
 
   var left = count
   while left > 0 {
-    invariant if run_meaning(table, old input.rest, count) is some(run) {
-      run_meaning(table, input.rest, left) is some(remaining)
+    invariant if run_meaning(table, input.rest, left) fails reason {
+      run_meaning(table, old input.rest, count) fails found and found == reason
+    }
+
+    invariant if run_meaning(table, input.rest, left) returns remaining {
+      run_meaning(table, old input.rest, count) returns run
         and text + remaining == old text + run
         and input.rest[table.run_bits(left)..] == (old input.rest)[table.run_bits(count)..]
     }
@@ -133,25 +162,63 @@ fn Input.take_number(edit self, width: Width) -> Int fails Damage {
 pub spec fn meaning(tables: [Table], mode: Size, message: [Bool]) -> [Char]? {
   decreases message.size
 
-  table = try tables.get(mode)
+  first = first_piece(tables, mode, message) catch _ { return none }
+  piece = first else return []
+  piece.text + (try meaning(tables, piece.next_mode, message[piece.size..]))
+}
+
+// The bits before this position are whole pieces, and the next piece has this damage.
+pub spec fn is_damaged(
+  tables: [Table],
+  mode: Size,
+  message: [Bool],
+  position: Int,
+  reason: Damage,
+) -> Bool {
+  decreases message.size
+
+  first = first_piece(tables, mode, message) catch found {
+    return position == 0 and found == reason
+  }
+
+  piece = first else return false
+  is_damaged(tables, piece.next_mode, message[piece.size..], position - piece.size, reason)
+}
+
+// A word, with any count and characters that belong to it. Its size is in bits.
+pub spec data Piece { text: List<Char>, size: Int, next_mode: Size }
+
+// It's none at the end of a message.
+pub spec fn first_piece(tables: [Table], mode: Size, message: [Bool]) -> Piece? fails Damage {
+  claim if succeeds and result is some(piece) { 0 < piece.size <= message.size }
+
+  table = tables.get(mode) else fail :unknown_word
   if message.size < table.width {
-    return if could_be_padding(table, message) { [] } else { none }
+    if could_be_padding(table, message) { return none }
+    fail :truncated
   }
 
   word = number_of(message[..table.width])
-  rest = message[table.width..]
-  if table.end_code is some(code) and code == word { return [] }
-  link = link_for(table, word)
-    else return (try groups.group_for(table, word, table.group_size))
-      + (try meaning(tables, mode, rest))
+  if table.end_code is some(code) and code == word { return none }
+  link = link_for(table, word) else {
+    group = groups.group_for(table, word, table.group_size) else fail :unknown_word
+    return Piece { text: group, size: table.width, next_mode: mode }
+  }
 
-  if link.kind is :latch { return meaning(tables, link.target, rest) }
-  target = try tables.get(link.target)
+  if link.kind is :latch {
+    return Piece { text: [], size: table.width, next_mode: link.target }
+  }
+
+  target = tables.get(link.target) else fail :unknown_word
+  rest = message[table.width..]
   count_width = if link.kind is :counted(width) { width } else { 0 }
-  if rest.size < count_width { return none }
+  if rest.size < count_width { fail :truncated }
   count = if link.kind is :shift { 1 } else { number_of(rest[..count_width]) }
-  run = try run_meaning(target, rest[count_width..], count)
-  run + (try meaning(tables, mode, rest[count_width..][target.run_bits(count)..]))
+  Piece {
+    text: run_meaning(target, rest[count_width..], count),
+    size: table.width + count_width + target.run_bits(count),
+    next_mode: mode,
+  }
 }
 
 pub spec fn link_for(table: Table, word: Int) -> Link? {
@@ -159,16 +226,16 @@ pub spec fn link_for(table: Table, word: Int) -> Link? {
 }
 
 // The run of `count` characters at the start of some bits.
-pub spec fn run_meaning(table: Table, message: [Bool], count: Int) -> [Char]? {
+pub spec fn run_meaning(table: Table, message: [Bool], count: Int) -> [Char] fails Damage {
   decreases count
-  claim if result is not none { table.run_bits(count) <= message.size }
+  claim if succeeds { table.run_bits(count) <= message.size }
 
   if count <= 0 { return [] }
   size = min(count, table.group_size)
   width = table.group_bits(size)
-  if message.size < width { return none }
-  group = try groups.group_for(table, number_of(message[..width]), size)
-  group + (try run_meaning(table, message[width..], count - size))
+  if message.size < width { fail :truncated }
+  group = groups.group_for(table, number_of(message[..width]), size) else fail :unknown_word
+  group + run_meaning(table, message[width..], count - size)
 }
 
 pub spec fn could_be_padding(table: Table, part: [Bool]) -> Bool {

@@ -105,6 +105,7 @@ fn Table.new(mode: Mode, positions: Map<Text, Size>) -> Table fails ModeProblem 
   alphabet = mode.alphabet.char_list()
   digits = number_characters(alphabet)
   links = resolve_switches(mode, positions)
+  prove mode.codes() == codes_of(links, mode.end_code)
   codes = sorted_codes(links, mode.end_code, mode.width)
 
   group_count = alphabet.size.checked_pow(mode.group_size) else fail :too_narrow
