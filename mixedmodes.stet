@@ -3,6 +3,7 @@
 pub module
 
 import ./core/bits
+import ./core/faithful
 import ./core/modes
 import ./core/planner { Path }
 import ./core/reader
@@ -184,6 +185,7 @@ pub fn Scheme.decode(self, bytes: [u8]) -> Text fails Damaged {
   }
 
   claim if succeeds { @means(bytes, 8 * bytes.size, result) }
+  claim if succeeds { @is_writing_of(bytes, 8 * bytes.size, result) }
   claim if fails damaged { @has_damage(bytes, 8 * bytes.size, damaged) }
 
   @decode_bits(bytes, 8 * bytes.size)
@@ -199,11 +201,14 @@ pub fn Scheme.decode_bits(self, bytes: [u8], bit_count: Size) -> Text fails Dama
   }
 
   claim if succeeds { @means(bytes, bit_count, result) }
+  claim if succeeds { @is_writing_of(bytes, bit_count, result) }
   claim if fails damaged { @has_damage(bytes, bit_count, damaged) }
 
   input = bits.from_bytes(bytes)
   if bit_count > input.size { fail Damaged { position: input.size, reason: :truncated } }
-  decoded = Text.from_chars(reader.read(@tables, input[..bit_count]))
+  characters = reader.read(@tables, input[..bit_count])
+  proof faithful.writes_back(@tables, characters, [], input[..bit_count])
+  decoded = Text.from_chars(characters)
   prove every text: Text {
     if utf8_chars(decoded) == utf8_chars(text) { decoded == text }
   } by {
@@ -249,6 +254,14 @@ spec fn Scheme.means(self, bytes: [u8], bit_count: Int, text: Str) -> Bool {
   0 <= bit_count <= 8 * bytes.size
     and reader.meaning(@tables, 0, bits.bits_of(bytes)[..bit_count]) is some(characters)
     and characters.map(character => Int(u32(character))) == utf8_chars(text)
+}
+
+// Those bits are one of the ways to write this text, though maybe not the cheapest.
+spec fn Scheme.is_writing_of(self, bytes: [u8], bit_count: Size, text: Str) -> Bool {
+  bit_count <= 8 * bytes.size and any characters: List<Char> {
+    characters.map(character => Int(u32(character))) == utf8_chars(text)
+      and faithful.is_writing_of(@tables, characters, bits.bits_of(bytes)[..bit_count])
+  }
 }
 
 // The report is of the first damage in those bits, or else says that there aren't that many.

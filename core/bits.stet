@@ -95,4 +95,4 @@ pub proof fn number_undoes_field(value: Int, width: Int, size: Int) {
   }
 }
 
-proof fn field_undoes_number(bits: [Bool]) { claim field(number_of(bits), bits.size) == bits }
+pub proof fn field_undoes_number(bits: [Bool]) { claim field(number_of(bits), bits.size) == bits }

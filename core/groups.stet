@@ -145,3 +145,43 @@ proof fn few_codes_are_below(codes: [Code], number: Int) {
     few_codes_are_below(codes[..codes.size - 1], min(last, number))
   }
 }
+
+// ## No two numbers stand for the same group
+
+pub proof fn writes_back(table: Table, number: Int, size: Int) {
+  require number >= 0, group_for(table, number, size) is not none
+  claim group_for(table, number, size) is some(group)
+    and group.size == size
+    and table.has_all(group)
+    and number_for(table, group) == number
+
+  if size == table.group_size {
+    value_writes_back(table, number - table.codes.count(code => code < number), size)
+    word_writes_back(table.codes, number)
+  } else {
+    value_writes_back(table, number, size)
+  }
+}
+
+proof fn value_writes_back(table: Table, value: Int, size: Int) {
+  require size >= 0, fits(table, value, size)
+  decreases size
+
+  spec group = characters_of(table, value, size)
+  claim group.size == size and table.has_all(group) and value_of(table, group) == value
+
+  if size > 0 {
+    value_writes_back(table, value / table.alphabet.size, size - 1)
+  }
+}
+
+proof fn word_writes_back(codes: [Code], word: Int) {
+  require is_ascending(codes), every code in codes { code != word }
+  claim free_word(codes, word - codes.count(code => code < word)) == word
+
+  spec value = word - codes.count(code => code < word)
+  if codes.last() is some(last) {
+    spec earlier = codes[..codes.size - 1]
+    if last < word { word_writes_back(earlier, word - 1) } else { word_writes_back(earlier, word) }
+  }
+}

@@ -1,0 +1,99 @@
+// The proof that the reader makes nothing up: if some bits mean a text, then they're what the
+// writer would write for some path that spells it. Nothing here is compiled.
+
+import ./bits { field, number_of }
+import ./groups
+import ./reader { could_be_padding, first_piece, link_for, meaning, run_meaning }
+import ./steps { Step, Walk, is_path, mode_after, position_after, spells }
+import ./tables { Table, is_sound }
+import ./writer { path_encoding, run_encoding, step_encoding }
+
+// The message is the bits of some path that spells the text, and then an ending.
+pub spec fn is_writing_of(tables: [Table], text: [Char], message: [Bool]) -> Bool {
+  any walk: Walk {
+    written = path_encoding(tables, text, walk.steps)
+    spells(tables, text, walk.steps)
+      and written.is_prefix_of(message)
+      and tables.get(mode_after(walk.steps, walk.steps.size)) is some(table)
+      and is_ending(table, message[written.size..])
+  }
+}
+
+// It's part of a word of padding, or else the end code and then anything.
+spec fn is_ending(table: Table, rest: [Bool]) -> Bool {
+  could_be_padding(table, rest)
+    or (table.end_code is some(code) and field(code, table.width).is_prefix_of(rest))
+}
+
+// If `rest` means what's left of the text after some steps, then more steps account for `rest`.
+pub proof fn writes_back(tables: [Table], text: [Char], done: [Step], rest: [Bool]) {
+  spec mode = mode_after(done, done.size)
+  spec start = position_after(done, done.size)
+
+  require is_sound(tables), is_path(tables, text, done), text.size <= 1 << 56
+  require meaning(tables, Size(mode), rest) == text[start..]
+  decreases rest.size
+
+  claim is_writing_of(tables, text, path_encoding(tables, text, done) + rest)
+
+  if first_piece(tables, Size(mode), rest) returns some(piece) {
+    spec link = link_for(tables[mode], number_of(rest[..tables[mode].width]))
+    spec step = Step { mode, link, start, end: start + piece.text.size }
+    step_writes_back(tables, text, step, rest)
+    writes_back(tables, text, done + [step], rest[piece.size..])
+    prove path_encoding(tables, text, done + [step]) + rest[piece.size..]
+      == path_encoding(tables, text, done) + rest
+  } else {
+    spec walk = Walk { steps: done }
+    if rest.size >= tables[mode].width { bits.field_undoes_number(rest[..tables[mode].width]) }
+    prove is_ending(tables[mode], rest)
+    prove spells(tables, text, walk.steps)
+  }
+}
+
+proof fn step_writes_back(tables: [Table], text: [Char], step: Step, message: [Bool]) {
+  require is_sound(tables), step.mode < tables.size, step.start <= step.end <= text.size
+
+  spec table = tables[step.mode]
+
+  require first_piece(tables, step.mode, message) returns some(piece)
+    and piece.text == text[step.start..step.end]
+  require step.link == link_for(table, number_of(message[..table.width]))
+
+  claim step.is_legal(tables, text)
+  claim first_piece(tables, step.mode, message) returns some(piece)
+    and step_encoding(tables, text, step) == message[..piece.size]
+    and step.next_mode() == piece.next_mode
+
+  spec rest = message[table.width..]
+  bits.field_undoes_number(message[..table.width])
+  if step.link is some(link) {
+    match link.kind {
+      :latch => {}
+      :shift => run_writes_back(tables[link.target], rest, 1)
+      :counted(width) => {
+        bits.field_undoes_number(rest[..width])
+        run_writes_back(tables[link.target], rest[width..], number_of(rest[..width]))
+      }
+    }
+  } else {
+    groups.writes_back(table, number_of(message[..table.width]), table.group_size)
+  }
+}
+
+proof fn run_writes_back(table: Table, message: [Bool], count: Int) {
+  require count >= 0, run_meaning(table, message, count) succeeds
+  decreases count
+
+  spec run = run_meaning(table, message, count)
+  claim run.size == count and table.has_all(run)
+  claim run_encoding(table, run) == message[..table.run_bits(count)]
+
+  if count > 0 {
+    spec size = min(count, table.group_size)
+    spec width = table.group_bits(size)
+    bits.field_undoes_number(message[..width])
+    groups.writes_back(table, number_of(message[..width]), size)
+    run_writes_back(table, message[width..], count - size)
+  }
+}
