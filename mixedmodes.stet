@@ -112,6 +112,10 @@ pub fn Encoded.explain(self) -> Text {
 pub fn Scheme.encode(self, text: Str) -> Encoded fails Unencodable {
   claim terminates
   claim if succeeds { @holds_text(result, text) }
+  claim if succeeds {
+    @is_explained(result, text.char_list()) and result.adds_up(text.char_list())
+  }
+
   claim if succeeds { @is_fewest(text.char_list(), result.bit_count) }
   claim if fails problem { @is_fair_refusal(text.char_list(), problem) }
   claim if succeeds { result.bytes.size == result.bit_count.ceil_div(8) }
@@ -136,6 +140,10 @@ pub fn Scheme.encode_to_fit(self, text: Str, capacities: [Size]) -> Encoded
     fails Unencodable | TooLong {
   claim terminates
   claim if succeeds { @holds_text(result, text) }
+  claim if succeeds {
+    @is_explained(result, text.char_list()) and result.adds_up(text.char_list())
+  }
+
   claim if succeeds { @is_fewest(text.char_list(), result.bit_count) }
   claim if fails Unencodable(problem) { @is_fair_refusal(text.char_list(), problem) }
 
@@ -163,17 +171,16 @@ pub fn Scheme.encode_to_fit(self, text: Str, capacities: [Size]) -> Encoded
 fn Scheme.fill(self, text: [Char], path: Path, capacity: Int) -> Encoded {
   proved require spells(@tables, text, path.steps), path.cost == path_bits(@tables, path.steps)
   claim round_trip.holds_text(@tables, result.bytes, result.bit_count, text)
+  claim @is_explained(result, text) and result.adds_up(text)
   claim result.bit_count == path.cost and result.capacity == capacity
   claim result.bytes.size == capacity.ceil_div(8)
 
   bytes = writer.write(@tables, text, path.steps, capacity.ceil_div(8))
   proof round_trip.reads_back(@tables, text, path.steps, bytes)
-  Encoded {
-    bytes,
-    bit_count: path.cost,
-    capacity,
-    segments: segments.of_path(@tables, text, path.steps),
-  }
+  described = segments.of_path(@tables, text, path.steps)
+  spec last_mode = steps.mode_after(path.steps, path.steps.size)
+  proof segments.add_up(@tables, described, text, bits.bits_of(bytes)[..path.cost], last_mode)
+  Encoded { bytes, bit_count: path.cost, capacity, segments: described }
 }
 
 // Returns the text that was encoded. There's no checksum, so damaged bits may give another text.
@@ -281,6 +288,23 @@ spec fn Scheme.holds_text(self, encoded: Encoded, text: Str) -> Bool {
     and every size in encoded.bit_count..=8 * encoded.bytes.size {
       @means(encoded.bytes, size, text)
     }
+}
+
+// The bytes are the bits that the segments describe, and then the padding for the last mode.
+spec fn Scheme.is_explained(self, encoded: Encoded, text: [Char]) -> Bool {
+  message = bits.bits_of(encoded.bytes)
+  0 <= encoded.bit_count <= message.size and any mode in 0..@tables.size {
+    segments.account_for(@tables, encoded.segments, text, message[..encoded.bit_count], mode)
+      and message[encoded.bit_count..]
+        == writer.padding(@tables, mode, message.size - encoded.bit_count)
+  }
+}
+
+// The segments spell the text, and their bits come to the total.
+spec fn Encoded.adds_up(self, text: [Char]) -> Bool {
+  @segments.sum(segment => segment.switch_bits + segment.text_bits) == @bit_count
+    and @segments.flat_map(segment => utf8_chars(segment.text))
+      == text.map(character => Int(u32(character)))
 }
 
 // Some path through the modes writes the text in this many bits, and none does in fewer.

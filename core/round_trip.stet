@@ -23,6 +23,7 @@ pub proof fn reads_back(tables: [Table], text: [Char], path: [Step], bytes: [u8]
   require bits_of(bytes) == unpadded + padding(tables, mode, 8 * bytes.size - unpadded.size)
 
   claim holds_text(tables, bytes, path_bits(tables, path), text)
+  claim unpadded.size == path_bits(tables, path) and 0 <= mode < tables.size
 
   path_reads_back(tables, text, path, [], [])
   prove every size in unpadded.size..=8 * bytes.size {
