@@ -30,3 +30,4 @@ another way.
 - Decoding accepts a count of 0, and paths that aren't the cheapest.
 - Bits that stop partway through a word are padding only if they could begin that mode's end code or
   one of its latches. Otherwise they're refused as `:truncated`.
+- `explain` gives a segment's text as a JSON string, with escapes for whatever isn't safe to print.

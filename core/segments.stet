@@ -104,11 +104,34 @@ pub fn format(segments: [Segment]) -> Text {
       segment.entry.name,
       "{segment.switch_bits}",
       "{segment.text_bits}",
-      json.quote(segment.text),
+      quote(segment.text),
     ])
   }
 
   unicode.format_table(rows, [:right, :left, :left, :right, :right])
+}
+
+// Returns a JSON string that also escapes what's unsafe to print, which the table would otherwise
+// replace or drop.
+fn quote(text: Str) -> Text {
+  var quoted = ""
+  for character in json.quote(text).chars {
+    if character.is_unsafe_to_print() {
+      quoted.add(escape(character))
+    } else {
+      quoted.push_char(character)
+    }
+  }
+
+  quoted
+}
+
+// JSON writes a character above U+FFFF as a surrogate pair.
+fn escape(character: Char) -> Text {
+  number = Int(character)
+  if number <= 0xffff { return "\\u{number.hex(4)}" }
+  above = number - 0x1_0000
+  "\\u{(0xd800 + above / 0x400).hex(4)}\\u{(0xdc00 + above % 0x400).hex(4)}"
 }
 
 // ## What the claims are written in

@@ -1,6 +1,7 @@
 // The segments that are reported, and that they're the ones in the bits.
 
-import mixedmodes { Scheme, Segment }
+import json
+import mixedmodes { Encoded, Scheme, Segment }
 import ./drawn { Scale, draw }
 import ./samples { labels, qr }
 
@@ -50,4 +51,46 @@ test "the bits up to the end of each segment decode to the text up to there" (se
 
     expect so_far == text and bit_count == encoded.bit_count
   }
+}
+
+test "the table has a line with each segment's fields, and then the totals" (seed: u64, spare: u8) {
+  sample = draw(seed, each(Scale.all))
+  scheme = Scheme(sample.modes)
+  for text in sample.texts {
+    needed = scheme.bits_needed(text) catch _ { continue }
+    encoded = scheme.encode_to_fit(text, [needed + spare])
+    table = encoded.explain()
+    lines = table.lines()
+    expect lines.size == encoded.segments.size + 2
+    for i, segment in encoded.segments {
+      line = lines[i + 1]
+      quote = line.find_or_end('"')
+      expect json.decode<Text>(line[quote..]) == segment.text
+      expect line[..quote].words().list().join(" ")
+        == "{segment.position} {segment.mode} {segment.entry.name} "
+          + "{segment.switch_bits} {segment.text_bits}"
+    }
+
+    expect lines.last() == "{needed.with_noun("bit")} + {spare} of padding = {needed + spare}"
+  }
+}
+
+test "a control character or an invisible mark is shown as an escape, and isn't lost" {
+  expect Scheme(qr()).encode("\u{7f}\u{9b}").explain().contains(`"\u007f\u009b"`)
+
+  every_character = Text.from_chars(
+    List.filled_by(0x11_0000, number => number).filter_map(number => Char.of(u32(number)))
+  )
+  segment = Segment {
+    mode: "any",
+    entry: :current,
+    text: every_character,
+    position: 0,
+    switch_bits: 0,
+    text_bits: 0,
+  }
+
+  table = Encoded { bytes: [], bit_count: 0, capacity: 0, segments: [segment] }.explain()
+  line = table.lines()[1]
+  expect json.decode<Text>(line[line.find_or_end('"')..]) == every_character
 }
