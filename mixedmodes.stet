@@ -83,6 +83,7 @@ Unencodable is Shown {
 
 // Returns the fewest bits that the modes can write a text in, without writing them.
 pub fn Scheme.bits_needed(self, text: Str) -> Int fails Unencodable {
+  claim never panics except [planner.too_many_bits]
   claim terminates
   claim if succeeds { @is_fewest(text.char_list(), result) }
   claim if fails problem { @is_fair_refusal(text.char_list(), problem) }
@@ -110,6 +111,7 @@ pub fn Encoded.explain(self) -> Text {
 
 // Writes a text in the fewest bits, and pads those to a whole number of bytes.
 pub fn Scheme.encode(self, text: Str) -> Encoded fails Unencodable {
+  claim never panics except [planner.too_many_bits]
   claim terminates
   claim if succeeds { @holds_text(result, text) }
   claim if succeeds {
@@ -138,6 +140,7 @@ TooLong is Shown {
 // The capacities are in bits, and can be in any order.
 pub fn Scheme.encode_to_fit(self, text: Str, capacities: [Size]) -> Encoded
     fails Unencodable | TooLong {
+  claim never panics except [planner.too_many_bits]
   claim terminates
   claim if succeeds { @holds_text(result, text) }
   claim if succeeds {
@@ -168,13 +171,16 @@ pub fn Scheme.encode_to_fit(self, text: Str, capacities: [Size]) -> Encoded
   @fill(characters, path, capacity)
 }
 
-fn Scheme.fill(self, text: [Char], path: Path, capacity: Int) -> Encoded {
+fn Scheme.fill(self, text: [Char], path: Path, capacity: Size) -> Encoded {
+  proved require path.cost <= capacity
   proved require spells(@tables, text, path.steps), path.cost == path_bits(@tables, path.steps)
+  claim never panics
   claim round_trip.holds_text(@tables, result.bytes, result.bit_count, text)
   claim @is_explained(result, text) and result.adds_up(text)
   claim result.bit_count == path.cost and result.capacity == capacity
   claim result.bytes.size == capacity.ceil_div(8)
 
+  proof round_trip.path_reads_back(@tables, text, path.steps, [], [])
   bytes = writer.write(@tables, text, path.steps, capacity.ceil_div(8))
   proof round_trip.reads_back(@tables, text, path.steps, bytes)
   described = segments.of_path(@tables, text, path.steps)
@@ -226,6 +232,7 @@ pub fn Scheme.decode_bits(self, bytes: [u8], bit_count: Size) -> Text fails Dama
 }
 
 fn Scheme.cheapest_path(self, text: [Char]) -> Path fails Unencodable {
+  claim never panics except [planner.too_many_bits]
   claim if succeeds {
     spells(@tables, text, result.steps) and result.cost == path_bits(@tables, result.steps)
   }
@@ -245,6 +252,8 @@ fn Scheme.cheapest_path(self, text: [Char]) -> Path fails Unencodable {
 }
 
 fn Unencodable.at(text: [Char], position: Size, reason: Reason) -> Unencodable {
+  proved require position < text.size
+  claim never panics
   claim result.position == position
     and result.character == text[position]
     and result.reason == reason

@@ -7,20 +7,27 @@ import ./modes { Code }
 import ./tables { Table, is_ascending }
 
 pub fn to_number(table: Table, group: [Char]) -> Int {
+  proved require group.size <= table.group_size, table.has_all(group)
+  claim never panics
   claim result == number_for(table, group)
 
   var value = 0
   for i, character in group {
     invariant value == value_of(table, group[..i])
 
+    proof value_reads_back(table, group[..i + 1])
+    proof tables.short_groups_fit(table.alphabet.size, table.group_size)
     value = value * table.alphabet.size + table.digits[character]
   }
 
+  proof value_reads_back(table, group)
   if group.size == table.group_size { step_over(table.codes, value) } else { value }
 }
 
 // Returns the word that has `value` free words below it. The codes are in ascending order.
 fn step_over(codes: [Code], value: Int) -> Int {
+  proved require 0 <= value and value + codes.size <= 1 << 62
+  claim never panics
   claim result == free_word(codes, value)
 
   var word = value

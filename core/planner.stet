@@ -12,13 +12,13 @@ import ./steps {
 }
 import ./tables { Link, Table, is_sound }
 
-pub data Path { steps: List<Step>, cost: Int }
+pub data Path { steps: List<Step>, cost: Size }
 
 // No path gets past the character at this position.
 pub data Stuck { position: Size }
 
 // The cost of a path, and its last step. Only the empty path has none.
-data Arrival { cost: Int, step: Step? } where cost >= 0
+data Arrival { cost: Size, step: Step? }
 
 // An item for each mode, which is none if no path arrives in it.
 type Row = List<Arrival?>
@@ -28,6 +28,7 @@ type Search { tables: [Table], text: [Char], rows: List<Row> }
 
 pub fn cheapest_path(tables: [Table], text: [Char]) -> Path fails Stuck {
   proved require is_sound(tables)
+  claim never panics except [too_many_bits]
   claim if succeeds {
     spells(tables, text, result.steps) and result.cost == path_bits(tables, result.steps)
   }
@@ -82,6 +83,8 @@ fn Search.fill_rows(edit self) {
 // Tries each step that has characters, and that ends in this mode at the next row's position.
 fn Search.cheapest_arrival(self, mode: Size, covered: [Size]) -> Arrival? {
   proved require is_sound(@tables), mode < @tables.size, @counts_covered(covered, @rows.size)
+  proved require every row in @rows { row.size == @tables.size }
+  claim never panics except [too_many_bits]
   claim @is_real_arrival(result, mode) and @has_tried(result, mode, @tables[mode].links)
 
   table = @tables[mode]
@@ -158,12 +161,18 @@ fn Search.follow_latches_from(self, edit row: Row, mode: Size) -> Bool {
 
 // Replaces `best` if it's cheaper to take `step` after `before`, and says whether it was.
 fn Search.improve(self, edit best: Arrival?, before: Arrival?, step: Step) -> Bool {
+  proved require step.is_declared(@tables)
+
   so_far = before else return false
-  cost = so_far.cost + step.cost(@tables)
+  cost = Size.of(so_far.cost + step.cost(@tables)) else too_many_bits()
   if best is some(rival) and rival.cost <= cost { return false }
   best = Arrival { cost, step }
   true
 }
+
+// This is the only panic that encoding isn't proved to avoid. A path's steps would fill any memory
+// long before it had 2^56 bits.
+pub fn too_many_bits() -> never { panic("a path has more than 2^56 bits") }
 
 fn cheapest_mode(row: Row) -> Size? {
   claim if result is some(mode) { in_row(row, mode) is not none }
@@ -186,6 +195,8 @@ fn cheapest_mode(row: Row) -> Size? {
 }
 
 fn Search.last_reached(self) -> Size {
+  proved require @rows.size > 0 and is_reached(@rows[0])
+  claim never panics
   claim result < @rows.size and is_reached(@rows[result])
   claim every later in result + 1..@rows.size { not is_reached(@rows[later]) }
 
@@ -195,6 +206,8 @@ fn Search.last_reached(self) -> Size {
 
 fn Search.trace_back(self, last_mode: Size) -> Path {
   proved require is_filled(@tables, @text, @rows), @rows.size == @text.size + 1
+  proved require cell(@rows, @text.size, last_mode) is not none
+  claim never panics
   claim spells(@tables, @text, result.steps) and path_bits(@tables, result.steps) <= result.cost
   claim cell(@rows, @text.size, last_mode) is some(found) and found.cost == result.cost
 

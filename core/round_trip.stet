@@ -23,7 +23,6 @@ pub proof fn reads_back(tables: [Table], text: [Char], path: [Step], bytes: [u8]
   require bits_of(bytes) == unpadded + padding(tables, mode, 8 * bytes.size - unpadded.size)
 
   claim holds_text(tables, bytes, path_bits(tables, path), text)
-  claim unpadded.size == path_bits(tables, path) and 0 <= mode < tables.size
 
   path_reads_back(tables, text, path, [], [])
   prove every size in unpadded.size..=8 * bytes.size {
@@ -42,7 +41,13 @@ pub proof fn reads_back(tables: [Table], text: [Char], path: [Step], bytes: [u8]
 // ## The text's own bits
 
 // If `rest` means `after`, then the path's bits and `rest` mean the path's characters and `after`.
-proof fn path_reads_back(tables: [Table], text: [Char], path: [Step], rest: [Bool], after: [Char]) {
+pub proof fn path_reads_back(
+  tables: [Table],
+  text: [Char],
+  path: [Step],
+  rest: [Bool],
+  after: [Char],
+) {
   spec mode = mode_after(path, path.size)
 
   require is_sound(tables), is_path(tables, text, path)

@@ -27,7 +27,8 @@ pub data Segment {
 pub type Entry = current | latch | shift | counted
 
 pub fn of_path(tables: [Table], text: [Char], path: [Step]) -> List<Segment> {
-  proved require spells(tables, text, path)
+  proved require spells(tables, text, path), path_encoding(tables, text, path).size <= 1 << 56
+  claim never panics
   claim account_for(
     tables,
     result,
@@ -67,6 +68,7 @@ fn is_lasting(entry: Entry) -> Bool { entry is :current | :latch }
 
 fn of_step(tables: [Table], text: [Char], step: Step) -> Segment {
   proved require step.is_legal(tables, text)
+  claim never panics
   claim result.is_step(tables, text, step)
 
   table = tables[step.mode]

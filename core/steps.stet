@@ -14,7 +14,9 @@ pub fn Step.next_mode(self) -> Size {
 }
 
 pub fn Step.cost(self, tables: [Table]) -> Int {
-  claim if @is_declared(tables) { result == @bit_count(tables) }
+  proved require @is_declared(tables)
+  claim never panics
+  claim result == @bit_count(tables) and result <= 1 << 62
 
   word = tables[@mode].width
   link = @link else return word

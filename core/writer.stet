@@ -2,15 +2,17 @@
 
 import ./bits { bits_of, field }
 import ./groups
-import ./steps { Step, mode_after }
-import ./tables { Table }
+import ./steps { Step, is_path, mode_after }
+import ./tables { Table, is_sound }
 
 // Returns exactly `byte_count` bytes, which have to have room for the path.
 pub fn write(tables: [Table], text: [Char], path: [Step], byte_count: Size) -> List<u8> {
   spec unpadded = path_encoding(tables, text, path)
-  claim unpadded.size <= 8 * byte_count
-  claim bits_of(result)
-    == unpadded + padding(tables, mode_after(path, path.size), 8 * byte_count - unpadded.size)
+  spec last_mode = mode_after(path, path.size)
+  proved require is_sound(tables), is_path(tables, text, path), unpadded.size <= 8 * byte_count
+  proved require 0 <= last_mode < tables.size and tables[last_mode].can_pad()
+  claim never panics
+  claim bits_of(result) == unpadded + padding(tables, last_mode, 8 * byte_count - unpadded.size)
 
   var out = List<Bool>(), mode: Size = 0
   for i, step in path {
@@ -25,6 +27,8 @@ pub fn write(tables: [Table], text: [Char], path: [Step], byte_count: Size) -> L
 }
 
 fn put_step(edit out: List<Bool>, tables: [Table], text: [Char], step: Step) {
+  proved require step.is_legal(tables, text)
+  claim never panics
   claim out == old out + step_encoding(tables, text, step)
 
   table = tables[step.mode]
@@ -37,11 +41,14 @@ fn put_step(edit out: List<Bool>, tables: [Table], text: [Char], step: Step) {
 }
 
 fn put_run(edit out: List<Bool>, table: Table, run: [Char]) {
+  proved require table.has_all(run)
+  claim never panics
   claim out == old out + run_encoding(table, run)
 
   var rest = run
   while not rest.is_empty() {
     invariant out + run_encoding(table, rest) == old out + run_encoding(table, run)
+    invariant table.has_all(rest)
 
     size = min(rest.size, table.group_size)
     put_group(edit out, table, rest[..size])
@@ -50,8 +57,11 @@ fn put_run(edit out: List<Bool>, table: Table, run: [Char]) {
 }
 
 fn put_group(edit out: List<Bool>, table: Table, group: [Char]) {
+  proved require 0 < group.size <= table.group_size, table.has_all(group)
+  claim never panics
   claim out == old out + group_encoding(table, group)
 
+  proof groups.reads_back(table, group)
   bits.put(edit out, groups.to_number(table, group), table.group_width(group.size))
 }
 
@@ -59,12 +69,15 @@ fn put_group(edit out: List<Bool>, table: Table, group: [Char]) {
 // a character, and nor is part of one, so it can be cut off anywhere and needs no room of its own.
 fn pad(edit out: List<Bool>, tables: [Table], last_mode: Size, size: Int) {
   require out.size <= size
+  proved require is_sound(tables), last_mode < tables.size, tables[last_mode].can_pad()
+  claim never panics
   claim out == old out + padding(tables, last_mode, size - old out.size)
 
   var mode = last_mode
   while out.size < size {
     invariant (out + padding(tables, mode, size - out.size))[..size]
       == old out + padding(tables, last_mode, size - old out.size)
+    invariant mode < tables.size and tables[mode].can_pad()
 
     table = tables[mode]
     if table.end_code is some(code) {
