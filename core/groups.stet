@@ -20,7 +20,6 @@ pub fn to_number(table: Table, group: [Char]) -> Int {
     value = value * table.alphabet.size + table.digits[character]
   }
 
-  proof value_reads_back(table, group)
   if group.size == table.group_size { step_over(table.codes, value) } else { value }
 }
 
@@ -166,6 +165,7 @@ pub proof fn writes_back(table: Table, number: Int, size: Int) {
     value_writes_back(table, number - table.codes.count(code => code < number), size)
     word_writes_back(table.codes, number)
   } else {
+    // A short group steps over no codes, so its number is its value.
     value_writes_back(table, number, size)
   }
 }

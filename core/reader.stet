@@ -36,7 +36,6 @@ pub fn read(tables: [Table], message: [Bool]) -> List<Char> fails Damaged {
 
   var text = List<Char>(), input = Input { rest: message }, mode: Size = 0
   loop {
-    invariant mode < tables.size and input.rest.size <= message.size
     invariant if meaning(tables, mode, input.rest) is some(remaining) {
       meaning(tables, 0, message) == text + remaining
     } else {

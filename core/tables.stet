@@ -317,7 +317,5 @@ pub spec fn Table.run_bits(self, size: Int) -> Int {
 
 // There are no more short groups than full ones, apart from the one with no characters.
 pub proof fn short_groups_fit(base: Size, group_size: GroupSize) {
-  claim every size in 0..group_size { 0 <= base.power(size) <= max(1, base.power(group_size)) } by {
-    if base > 0 { power_grows_with_exponent(base, size, group_size) }
-  }
+  claim every size in 0..group_size { 0 <= base.power(size) <= max(1, base.power(group_size)) }
 }

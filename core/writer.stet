@@ -48,7 +48,6 @@ fn put_run(edit out: List<Bool>, table: Table, run: [Char]) {
   var rest = run
   while not rest.is_empty() {
     invariant out + run_encoding(table, rest) == old out + run_encoding(table, run)
-    invariant table.has_all(rest)
 
     size = min(rest.size, table.group_size)
     put_group(edit out, table, rest[..size])
