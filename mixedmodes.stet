@@ -121,6 +121,7 @@ pub fn Scheme.encode(self, text: Str) -> Encoded fails Unencodable {
   claim if succeeds { @is_fewest(text.char_list(), result.bit_count) }
   claim if fails problem { @is_fair_refusal(text.char_list(), problem) }
   claim if succeeds { result.bytes.size == result.bit_count.ceil_div(8) }
+  claim if succeeds { result.capacity == 8 * result.bytes.size }
 
   characters = text.char_list()
   path = @cheapest_path(characters)

@@ -186,7 +186,14 @@ fn sorted_codes(links: [Link], end_code: Code?, width: FieldWidth) -> List<Code>
   codes
 }
 
-pub fn Table.first_latch(self) -> Link? { @links.first_where(link => link.kind is :latch) }
+pub fn Table.first_latch(self) -> Link? {
+  // The claims about padding call this too, so they wouldn't notice if it chose another latch.
+  claim every j, link in @links {
+    if link.kind is :latch and every i in 0..j { @links[i].kind is not :latch } { result == link }
+  }
+
+  @links.first_where(link => link.kind is :latch)
+}
 
 // Returns the bits that a group of this many characters takes. A full one takes a word, and a short
 // one takes the fewest bits that can hold it.
