@@ -19,11 +19,14 @@ another way.
    never refused if my modes can spell it.
 5. I get the smallest container that holds my text, and am refused only if none does.
 6. The explanation is of the bits that I got: its segments spell my text, and their bits add up.
-7. Damaged bits never crash or hang the decoder.
+7. Damaged bits never crash or hang the decoder, and it never gives me a text that they don't spell.
+8. No modes or text crash or hang the encoder, and good modes are never refused.
+9. Bits that I stored go on reading the same, for the same modes.
 
 ## Other rules
 - Of two paths with the same number of bits, either may be chosen, but always the same one for the
   same modes and text.
+- If modes have several faults, any one of them may be the one that's reported.
 - A character is a Unicode code point. Nothing is normalized, and case matters.
 - A mode that no switch leads to is allowed. A character that only it has is refused as `:no_path`.
 - Decoding ignores everything after an end code, so it reads a QR code's pad bytes as padding.

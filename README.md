@@ -92,33 +92,55 @@ characters from 0, its `offset` in bytes, and a `reason`: `:uncovered` if no mod
 `:no_path` if no sequence of modes gets past it.
 
 Don't pad the bytes yourself, since zeros may be characters: give `encode_to_fit` the size that you
-want. If you keep only part of the last byte, read it with `decode_bits`. There's no checksum, so
-damaged bits may decode to another text.
+want. It fills the whole container, so a huge capacity that stands for "no limit" runs out of memory
+if it's chosen. If you keep only part of the last byte, read it with `decode_bits`.
+
+A `Damaged` has a `reason`, which is `:truncated` or `:unknown_word`, and the `position` in bits of
+the first word at fault. For a fault in a count, or in the characters after a shift or a count,
+that's the switch. There's no checksum, so damaged bits may decode to another text.
 
 Encoding takes time in proportion to the text's length times its longest possible counted segment.
 The 7,089 digits of the largest QR code take about 0.6 s, and a million characters with no counted
 segments about 0.4 s and 250 MB.
 
 ## What's proved
-For every scheme and every text:
+For all modes, texts and bytes:
+- `Scheme` refuses modes just if they have one of the faults that a `SchemeError` can name, and the
+  fault that it names is real.
 - No sequence of the declared groups, latches, shifts and counted segments writes the text in fewer
   bits than `bit_count`.
 - Decoding what was encoded gives the exact text, from any container, with all, some or none of the
   padding.
 - A text is `Unencodable` only if no sequence of the modes writes it. If some character is in no
-  mode, the first such character is reported, with its position.
+  mode, the first such character is reported. Otherwise some sequence reaches the one that's
+  reported, and none gets past it. Its `position` and `offset` are right.
 - The container is the smallest of those given that holds the text, and `TooLong` means that none
   does.
-- Encoding and decoding always end, and no bytes can make decoding panic, short of running out of
-  memory.
+- The `segments` spell the text, and their bits add up to `bit_count`. The bytes are each segment in
+  turn, with just the mode, entry, position, switch bits and text bits that it gives, and then the
+  padding.
+- If decoding returns a text, the bits are a way to write that text in the declared modes, followed
+  by an end code or by the start of a word of padding. Bits that the format gives no meaning are
+  refused, with the reason and position of their first fault.
+- `Scheme`, encoding and decoding always end. `Scheme` and decoding never panic, and nor does
+  encoding, apart from one check at run time: that no path it tries has more than 2^56 bits.
+
+## Where the proofs stop
+- They don't cover running out of memory, or how long a call takes.
+- They take the bit layout from spec functions in core/, which say what a group, a switch and the
+  padding are. If those were changed along with the writer and the reader, the proofs could still
+  pass. That the layout is the one described above is only tested.
+- They begin at the `Mode` records and end at the returned values, so they don't cover `latch`,
+  `shift` and `counted`, or anything that's printed.
 
 ## What's only tested
-- That encoding doesn't panic. Its indexes and sums are checked at run time.
-- That `Scheme` accepts all good modes, and says what's wrong with bad ones.
-- That the bits are laid out as described above, by hand and against examples of QR codes.
-- That the segments and `explain` describe the bits that were written.
-- The `offset` of a refused character, and that a `:no_path` position is one that some path reaches.
-- Which damaged bits are refused, and the position that's given for them.
+- That the layout is the one described above. A second reader, written from this page, has to find
+  the same text, segments and padding in drawn messages, and the same text or fault in damaged ones.
+  There are also examples by hand and from QR codes, and stored labels that must go on reading the
+  same.
+- That `explain` prints the segments and their totals, and the wording of each failure.
+- That `encode` and `encode_to_fit` choose the same segments for a text.
 
-The bit counts are also compared with a slow model on random modes, and with every string of up to
-10 bits that the decoder accepts.
+The bit counts and the accepted modes are also compared with slow models, and the bit counts with
+every string of up to 10 bits that the decoder accepts. Drawn modes have words, groups and counts up
+to the limit of 62, and drawn texts have up to several hundred characters.
