@@ -60,9 +60,11 @@ pub fn compile(modes: [Mode]) -> List<Table> fails SchemeError {
     tables.push(Table.new(mode, positions) catch problem { fail :in_mode(mode.name, problem) })
   }
 
+  proof padding_is_as_declared(tables, modes)
   require_padding(tables[0])
   for table in tables { require_padding_after_latches(table, tables) }
 
+  proof sound_tables_have_no_fault(tables, modes)
   tables
 }
 
@@ -325,4 +327,26 @@ pub spec fn Table.run_bits(self, size: Int) -> Int {
 // There are no more short groups than full ones, apart from the one with no characters.
 pub proof fn short_groups_fit(base: Size, group_size: GroupSize) {
   claim every size in 0..group_size { 0 <= base.power(size) <= max(1, base.power(group_size)) }
+}
+
+// A table that can't pad where it has to is a fault in the modes.
+proof fn padding_is_as_declared(tables: [Table], modes: [Mode]) {
+  require stand_for(tables, modes), tables.size > 0
+  claim tables[0].can_pad() or have_fault(modes, :in_mode(tables[0].name, :no_padding))
+  claim every table in tables {
+    every link in table.links {
+      if link.kind is :latch and not tables[link.target].can_pad() {
+        have_fault(modes, :in_mode(tables[link.target].name, :no_padding))
+      }
+    }
+  }
+}
+
+proof fn sound_tables_have_no_fault(tables: [Table], modes: [Mode]) {
+  require is_sound(tables), stand_for(tables, modes), every mode in modes { is_good_alone(mode) }
+  require every j, mode in modes {
+    every i in 0..j { modes[i].name != mode.name }
+  }
+
+  claim every fault: SchemeError { not have_fault(modes, fault) }
 }
