@@ -47,6 +47,7 @@ fn put_run(edit out: List<Bool>, table: Table, run: [Char]) {
 
   var rest = run
   while not rest.is_empty() {
+    // What's written, and then what's left to write, is the whole run.
     invariant out + run_encoding(table, rest) == old out + run_encoding(table, run)
 
     size = min(rest.size, table.group_size)
