@@ -99,9 +99,9 @@ A `Damaged` has a `reason`, which is `:truncated` or `:unknown_word`, and the `p
 the first word at fault. For a fault in a count, or in the characters after a shift or a count,
 that's the switch. There's no checksum, so damaged bits may decode to another text.
 
-Encoding takes time in proportion to the text's length times its longest possible counted segment.
-The 7,089 digits of the largest QR code take about 0.6 s, and a million characters with no counted
-segments about 0.4 s and 250 MB.
+Encoding takes time and memory in proportion to the text's length, however wide the counts are, and
+more of both for more modes. The 7,089 digits of the largest QR code take about 5 ms, and a million
+characters in two modes about 0.4 s and 250 MB.
 
 ## What's proved
 For all modes, texts and bytes:
@@ -140,6 +140,7 @@ For all modes, texts and bytes:
   same.
 - That `explain` prints the segments and their totals, and the wording of each failure.
 - That `encode` and `encode_to_fit` choose the same segments for a text.
+- That long texts are prompt: 100,000 characters in each of 40 drawn sets of modes.
 
 The bit counts and the accepted modes are also compared with slow models, and the bit counts with
 every string of up to 10 bits that the decoder accepts. Drawn modes have words, groups and counts up

@@ -6,6 +6,7 @@
 
 part planner_proof
 
+import ./starts { Starts }
 import ./steps {
   Step, Walk, covers, is_path, longest_run, mode_after, path_bits, paths_stop_at, position_after,
   spells,
@@ -56,6 +57,7 @@ pub fn cheapest_path(tables: [Table], text: [Char]) -> Path fails Stuck {
 
 fn Search.fill_rows(edit self) {
   proved require is_sound(@tables), @rows.is_empty()
+  claim never panics except [too_many_bits]
   claim @rows.size == @text.size + 1 and is_filled(@tables, @text, @rows)
 
   var first: Row = List.filled(@tables.size, none)
@@ -65,25 +67,92 @@ fn Search.fill_rows(edit self) {
 
   // For each mode, how many of the latest characters are all in its alphabet.
   var covered = List.filled(@tables.size, Size(0))
+  var starts = new_starts(@tables)
   for position in 0..@text.size {
     invariant @rows.size == position + 1 and is_filled(@tables, @text, @rows)
     invariant @counts_covered(covered, position)
+    invariant tracks_modes(@tables, @rows[..position], starts, covered)
 
-    covered = List.filled_by(@tables.size, mode => {
-      if @tables[mode].digits.has(@text[position]) { covered[mode] + 1 } else { 0 }
-    })
-
-    var row = List.filled_by(@tables.size, mode => @cheapest_arrival(mode, covered))
+    @advance(edit covered, edit starts)
+    var row = List.filled_by(@tables.size, mode => @cheapest_arrival(mode, covered, starts[mode]))
     @follow_latches(edit row)
     proof add_row(@tables, @text, @rows, row)
+    spec earlier = @rows
     @rows.push(row)
+    prove @rows[..position + 1] == earlier
   }
 }
 
-// Tries each step that has characters, and that ends in this mode at the next row's position.
-fn Search.cheapest_arrival(self, mode: Size, covered: [Size]) -> Arrival? {
+// For each mode and each of its links, these are where the run after that link could start.
+fn new_starts(tables: [Table]) -> List<List<Starts>> {
+  proved require is_sound(tables)
+  claim never panics
+  claim result.size == tables.size
+  claim every mode, table in tables { are_new(tables, result[mode], table.links) }
+
+  tables.map(table => new_starts_for(table.links, tables))
+}
+
+fn new_starts_for(links: [Link], tables: [Table]) -> List<Starts> {
+  proved require every link in links { link.target < tables.size }
+  claim never panics
+  claim are_new(tables, result, links)
+
+  links.map(link => Starts(tables[link.target]))
+}
+
+// Takes in the character that comes just before the next row.
+fn Search.advance(self, edit covered: List<Size>, edit starts: [List<Starts>]) {
+  proved require is_sound(@tables), 0 < @rows.size <= @text.size
+  proved require every row in @rows { row.size == @tables.size }
+  proved require @counts_covered(covered, @rows.size - 1)
+  proved require tracks_modes(@tables, @rows[..@rows.size - 1], starts, covered)
+  claim never panics
+  claim @counts_covered(covered, @rows.size) and tracks_modes(@tables, @rows, starts, covered)
+
+  character = @text[@rows.size - 1]
+  covered = List.filled_by(@tables.size, mode => {
+    if @tables[mode].digits.has(character) { covered[mode] + 1 } else { 0 }
+  })
+
+  for mode in 0..@tables.size {
+    invariant every later in mode..starts.size { identical(starts[later], (old starts)[later]) }
+    invariant every done in 0..mode { tracks_links(@tables, @rows, starts[done], done, covered) }
+
+    @advance_starts(edit starts[mode], mode, covered)
+  }
+}
+
+fn Search.advance_starts(self, edit starts: [Starts], mode: Size, covered: [Size]) {
+  proved require is_sound(@tables), mode < @tables.size, @counts_covered(covered, @rows.size)
+  proved require @rows.size > 0, every row in @rows { row.size == @tables.size }
+  proved require starts.size == @tables[mode].links.size,
+    every i, link in @tables[mode].links {
+      tracks(@tables, @rows[..@rows.size - 1], starts[i], mode, link)
+        and starts[i].earliest <= earliest_start(link, covered, @rows.size)
+    }
+
+  claim never panics
+  claim tracks_links(@tables, @rows, starts, mode, covered)
+
+  end = @rows.size
+  for i, link in @tables[mode].links {
+    invariant every j in i..starts.size { identical(starts[j], (old starts)[j]) }
+    invariant every j, done in @tables[mode].links[..i] {
+      tracks(@tables, @rows, starts[j], mode, done)
+        and starts[j].earliest == earliest_start(done, covered, end)
+    }
+
+    starts[i].advance(@rows[end - 1][mode]?.cost)
+    starts[i].drop_before(end - min(covered[link.target], longest_run(link.kind)))
+  }
+}
+
+// Finds the best step that has characters, and that ends in this mode at the next row's position.
+fn Search.cheapest_arrival(self, mode: Size, covered: [Size], starts: [Starts]) -> Arrival? {
   proved require is_sound(@tables), mode < @tables.size, @counts_covered(covered, @rows.size)
   proved require every row in @rows { row.size == @tables.size }
+  proved require tracks_links(@tables, @rows, starts, mode, covered)
   claim never panics except [too_many_bits]
   claim @is_real_arrival(result, mode) and @has_tried(result, mode, @tables[mode].links)
 
@@ -99,13 +168,12 @@ fn Search.cheapest_arrival(self, mode: Size, covered: [Size]) -> Arrival? {
     invariant @is_real_arrival(best, mode) and @has_tried(best, mode, table.links[..i])
 
     spec earlier = best
-    longest = min(covered[link.target], longest_run(link.kind))
-    for start in end - longest..end {
-      invariant @is_real_arrival(best, mode) and is_no_worse(best, earlier, 0)
-      invariant @has_tried_starts(best, mode, link, end - longest, start)
-
+    if starts[i].cheapest() is some(start) {
       _ = @improve(edit best, @rows[start][mode], Step { mode, link, start, end })
     }
+
+    prove is_no_worse(best, earlier, 0)
+    prove @has_tried_starts(best, mode, link, starts[i].earliest, end)
   }
 
   best

@@ -128,6 +128,47 @@ spec fn Search.counts_covered(self, covered: [Size], end: Int) -> Bool {
   }
 }
 
+spec fn are_new(tables: [Table], starts: [Starts], links: [Link]) -> Bool {
+  starts.size == links.size and every i, link in links { tracks(tables, [], starts[i], 0, link) }
+}
+
+// The starts are for this link's runs that stop just after these rows, and have the rows' costs.
+spec fn tracks(tables: [Table], rows: [Row], starts: Starts, mode: Int, link: Link) -> Bool {
+  link.target < tables.size
+    and identical(starts.table, tables[link.target])
+    and starts.end == rows.size
+    and every position, cost in starts.costs { cost == cell(rows, position, mode)?.cost }
+}
+
+// Each of a mode's links has its starts, which go back just as far as a run can.
+spec fn tracks_links(
+  tables: [Table],
+  rows: [Row],
+  starts: [Starts],
+  mode: Int,
+  covered: [Size],
+) -> Bool {
+  table = tables.get(mode) else return false
+  starts.size == table.links.size and every i, link in table.links {
+    tracks(tables, rows, starts[i], mode, link)
+      and starts[i].earliest == earliest_start(link, covered, rows.size)
+  }
+}
+
+spec fn tracks_modes(
+  tables: [Table],
+  rows: [Row],
+  starts: [List<Starts>],
+  covered: [Size],
+) -> Bool {
+  starts.size == tables.size
+    and every mode in 0..tables.size { tracks_links(tables, rows, starts[mode], mode, covered) }
+}
+
+spec fn earliest_start(link: Link, covered: [Size], end: Int) -> Int {
+  end - min(covered.get(link.target) else 0, longest_run(link.kind))
+}
+
 spec fn is_filled(tables: [Table], text: [Char], rows: [Row]) -> Bool {
   arrives_within(cell(rows, 0, 0), 0)
     and (every position, row in rows { is_real_row(tables, text, rows[..position], row) })

@@ -4,8 +4,7 @@ import mixedmodes { Mode, Scheme, counted, latch }
 
 data Wrong { what: Text }
 
-// The modes of the largest QR codes. Their long counts are the planner's worst case, since it tries
-// every length of segment at every position.
+// The modes of the largest QR codes, which have the longest counts.
 fn large_qr() -> Scheme {
   switches = [
     counted(1, to: "numeric", count_width: 14),
