@@ -188,6 +188,8 @@ fn Search.follow_latches(self, edit row: Row) {
   var has_improved = true
   while has_improved {
     invariant @is_real_next_row(row) and has_only_improved(row, old row)
+
+    // A pass that improves nothing shows that no latch can.
     invariant has_improved or has_followed_latches(row, @tables)
     decreases (unreached(row), total_cost(row), Int(has_improved))
 
@@ -195,7 +197,6 @@ fn Search.follow_latches(self, edit row: Row) {
     has_improved = false
     for mode in 0..@tables.size {
       invariant if has_improved { is_better(row, earlier) } else { row == earlier }
-      invariant @is_real_next_row(row) and has_only_improved(row, old row)
       invariant has_improved or has_followed_latches(row, @tables[..mode])
 
       if @follow_latches_from(edit row, mode) { has_improved = true }

@@ -61,7 +61,6 @@ pub fn Starts.drop_before(edit self, position: Size) {
   claim identical(@table, old @table) and @costs == old @costs
 
   for number in 0..@lanes.size {
-    invariant @lanes.size == @table.group_size
     invariant every i, lane in @lanes {
       lane.stands_for(@table, i, @costs, if i < number { position } else { @earliest })
     }
