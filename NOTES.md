@@ -1,15 +1,23 @@
 # Notes
 
 ## Open questions about the spec
-SPEC.md is a brief, so these were decided here. Each would change the bits if it were decided
-another way.
+SPEC.md is a brief, so these were decided here. The first four could change the bits if they were
+decided another way.
 
 - **Who supplies the padding?** The user does, through the modes: padding is an end code, or latches
   that carry no text. It then costs no bits, so a text of 40 bits fits a container of 40. The price
-  is that a scheme is refused if a message could stay in a mode that has neither.
+  is that a scheme is refused if its first mode, or one that any latch leads to, has neither. That's
+  so even if no message could take that latch.
 - **Where does a counted segment lead?** Back to the mode that opened it, as a shift does.
 - **Can a count's width depend on the container,** as it does in a QR code? Not within one scheme.
   Make a scheme for each class of sizes, and try them from the smallest.
+- **Can a text end in a short group without a shift or a count?** No. So a lone mode of digits in
+  threes refuses "1234" as `:no_path`, unless it has a shift to itself. The alternative is a code
+  that announces a short last group.
+- **Should a huge container be refused?** It's filled, which takes about a byte of memory for each
+  bit: 860 MB for a container of 100 MB. So a capacity of 2^56 that stands for "no limit" stops the
+  program if it's chosen. The alternative is a limit that the caller can set. Decoding takes as
+  much memory for the bytes that it's given, even if the text ends early.
 
 ## Rules that must always hold
 1. No other sequence of my modes encodes my text in fewer bits.
@@ -33,4 +41,6 @@ another way.
 - Decoding accepts a count of 0, and paths that aren't the cheapest.
 - Bits that stop partway through a word are padding only if they could begin that mode's end code or
   one of its latches. Otherwise they're refused as `:truncated`.
+- Asking `decode_bits` for more bits than there are is refused as `:truncated` at the end of the
+  bytes, even if there's an end code or another fault before that.
 - `explain` gives a segment's text as a JSON string, with escapes for whatever isn't safe to print.

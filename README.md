@@ -93,7 +93,8 @@ characters from 0, its `offset` in bytes, and a `reason`: `:uncovered` if no mod
 
 Don't pad the bytes yourself, since zeros may be characters: give `encode_to_fit` the size that you
 want. It fills the whole container, so a huge capacity that stands for "no limit" runs out of memory
-if it's chosen. If you keep only part of the last byte, read it with `decode_bits`.
+if it's chosen: catch `TooLong` and call `encode` instead. If you keep only part of the last byte,
+read it with `decode_bits`.
 
 A `Damaged` has a `reason`, which is `:truncated` or `:unknown_word`, and the `position` in bits of
 the first word at fault. For a fault in a count, or in the characters after a shift or a count,
