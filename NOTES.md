@@ -1,26 +1,12 @@
 # Notes
 
 ## Open questions about the spec
-SPEC.md is a brief, so these were decided here. The first four could change the bits if they were
-decided another way.
-
-- **Who supplies the padding?** The user does, through the modes: padding is an end code, or latches
-  that carry no text. It then costs no bits, so a text of 40 bits fits a container of 40. The price
-  is that a scheme is refused if its first mode, or one that any latch leads to, has neither. That's
-  so even if no message could take that latch.
-- **Where does a counted segment lead?** Back to the mode that opened it, as a shift does.
-- **Can a count's width depend on the container,** as it does in a QR code? Not within one scheme.
-  Make a scheme for each class of sizes, and try them from the smallest.
-- **Can a text end in a short group without a shift or a count?** No. So a lone mode of digits in
-  threes refuses "1234" as `:no_path`, unless it has a shift to itself. The alternative is a code
-  that announces a short last group.
-- **Should a huge container be refused?** It's filled, which takes about a byte of memory for each
-  bit: 860 MB for a container of 100 MB. So a capacity of 2^56 that stands for "no limit" stops the
-  program if it's chosen. The alternative is a limit that the caller can set. Decoding takes as
-  much memory for the bytes that it's given, even if the text ends early.
+None.
 
 ## Rules that must always hold
-1. No other sequence of my modes encodes my text in fewer bits.
+These hold with UTF-8 modes too.
+
+1. No other sequence of my modes encodes my text in fewer bits, while keeping each character whole.
 2. Decoding gives me back exactly the text that I encoded.
 3. Padding never turns into characters, however much or little of it there is.
 4. If no mode has one of my characters, I'm told where the first such character is. My text is
@@ -30,8 +16,21 @@ decided another way.
 7. Damaged bits never crash or hang the decoder, and it never gives me a text that they don't spell.
 8. No modes or text crash or hang the encoder, and good modes are never refused.
 9. Bits that I stored go on reading the same, for the same modes.
+10. If my first mode is a UTF-8 mode, or has a latch, a shift or a count of at least 3 bits to one,
+    no text is ever refused for its characters.
+11. Modes with alphabets give the same bits, segments and refusals as they did before there were
+    UTF-8 modes, and as quickly.
 
 ## Other rules
+- Padding comes from the modes. A scheme is refused if its first mode, or one that any latch leads
+  to, has no end code and no latch, even if no message could take that latch.
+- A counted segment returns to the mode that opened it.
+- A count's width is fixed within a scheme. If it depends on the container, as in a QR code, make a
+  scheme for each class of sizes, and try them from the smallest.
+- A short group needs a shift or a count. So a lone mode of digits in threes refuses "1234" as
+  `:no_path`, unless it has a shift to itself.
+- A container is filled however large it is, which takes about a byte of memory for each bit.
+  Decoding takes as much for the bytes that it's given, even if the text ends early.
 - Of two paths with the same number of bits, either may be chosen, but always the same one for the
   same modes and text.
 - If modes have several faults, any one of them may be the one that's reported.
@@ -44,3 +43,18 @@ decided another way.
 - Asking `decode_bits` for more bits than there are is refused as `:truncated` at the end of the
   bytes, even if there's an end code or another fault before that.
 - `explain` gives a segment's text as a JSON string, with escapes for whatever isn't safe to print.
+
+### UTF-8 modes
+- A UTF-8 mode holds every character, so with one declared, none is `:uncovered`. Each of a
+  character's bytes is the 8-bit word of that value.
+- Its codes can only be 192, 193 and 245 to 255. Any other is refused, naming the mode and the code.
+  So is an alphabet, another width or a group size above 1, naming the mode.
+- A character's bytes stay together. A shift carries one whole character, and a count counts bytes.
+- Segments' positions count characters, and their text bits are 8 for each byte.
+- Bytes are read one at a time, and the first fault decides. A byte that can't come next in valid
+  UTF-8 is an `:unknown_word`, and so is a count that runs out inside a character. Bits that stop
+  inside a character are `:truncated`, even if the last few could begin a code.
+- A count only runs out once its last byte has been read. So if it's too small for a character, but
+  the bits stop before it's used up, they're `:truncated`.
+- A fault's position is that of the character's first byte or, after a shift or a count, the switch.
+- Nothing is replaced or dropped: U+0000, U+FEFF and U+FFFD are ordinary characters.
