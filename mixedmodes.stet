@@ -26,6 +26,12 @@ pub type Entry = segments.Entry
 pub type Damaged = reader.Damaged
 pub type Damage = reader.Damage
 
+// A mode that holds every character, as its one to four bytes of UTF-8. Its codes can only be the
+// bytes that UTF-8 never uses, which are 192, 193 and 245 to 255.
+pub fn utf8_mode(name: Str, switches: [Switch] = [], end_code: Code? = none) -> Mode {
+  Mode { name, width: 8, switches, end_code, is_utf8: true }
+}
+
 // A lasting switch: the words that follow belong to the mode `to`.
 pub fn latch(code: Code, to: Str) -> Switch { Switch { code, kind: :latch, to } }
 

@@ -21,6 +21,9 @@ pub data Mode {
   switches: List<Switch> = [],
   // The word after which everything is padding.
   end_code: Code? = none,
+  // Whether it holds every character, with a word for each of its bytes in UTF-8. Such a mode has a
+  // width of 8, no alphabet and no larger groups.
+  is_utf8: Bool = false,
 }
 
 // A word that leads to the mode named `to`.
@@ -38,6 +41,10 @@ pub type ModeProblem =
   | code_too_wide(Int)
   | too_narrow
   | no_padding
+  // A UTF-8 mode has an alphabet, a width other than 8, or a group size above 1.
+  | not_utf8_shape
+  // A UTF-8 mode has a code that's a byte of some character.
+  | code_in_utf8(Int)
 
 SchemeError is Shown {
   fn text(self) -> Text {
@@ -57,6 +64,8 @@ fn describe(problem: ModeProblem) -> Text {
     :code_too_wide(code) => "is too narrow for the code {code}"
     :too_narrow => "is too narrow to give each group and each code a word of its own"
     :no_padding => "needs an end code or a latch, or its padding would be read as characters"
+    :not_utf8_shape => "is UTF-8, so it needs a width of 8, no alphabet and a group size of 1"
+    :code_in_utf8(code) => "can't use the code {code}: UTF-8 only leaves 192, 193 and 245 to 255"
   }
 }
 
@@ -99,9 +108,13 @@ pub spec fn Mode.has_own_problem(self, problem: ModeProblem) -> Bool {
     :repeated_code(code) => @codes().count_of(code) > 1
     :code_too_wide(code) => @codes().has(code) and code >= 1 << @width
     :too_narrow => characters.size.power(@group_size) + @codes().size > 1 << @width
+    :not_utf8_shape => @is_utf8 and (@width != 8 or characters.size > 0 or @group_size > 1)
+    :code_in_utf8(code) => @is_utf8 and @codes().has(code) and is_used_by_utf8(code)
     :unknown_mode(_) | :no_padding => false
   }
 }
+
+pub spec fn is_used_by_utf8(word: Int) -> Bool { word < 245 and word != 192 and word != 193 }
 
 spec fn has_twice(items: [Int], item: Int) -> Bool {
   any j in 0..items.size {

@@ -3,6 +3,7 @@
 import ./bits { Width }
 import ./modes {
   Code, FieldWidth, GroupSize, Mode, ModeProblem, SchemeError, SwitchKind, have_fault,
+  is_used_by_utf8,
 }
 
 // A switch whose target is a position in the list of tables.
@@ -15,6 +16,7 @@ pub type Table {
   pub readonly group_size: GroupSize,
   pub readonly links: List<Link>,
   pub readonly end_code: Code?,
+  pub readonly is_utf8: Bool,
   // Each character's position in the alphabet.
   pub readonly digits: Map<Char, Size>,
   // The words that the links and the end code take, in ascending order.
@@ -32,6 +34,11 @@ pub type Table {
   claim is_ascending(@codes) and every code in @codes { code < 1 << @width }
   claim are_distinct(@links, @end_code) and lists_codes(@codes, @links, @end_code)
   claim @alphabet.size.power(@group_size) + @codes.size <= 1 << @width
+  // A UTF-8 mode's words are bytes, and no character has one that's a code.
+  claim if @is_utf8 { @width == 8 and @group_size == 1 and @alphabet.size == 0 }
+  claim if @is_utf8 {
+    every code in @codes { not is_used_by_utf8(code) }
+  }
 
 // Returns a table for each mode, in the same order. A message starts in the first.
 pub fn compile(modes: [Mode]) -> List<Table> fails SchemeError {
@@ -105,10 +112,17 @@ fn Table.new(mode: Mode, positions: Map<Text, Size>) -> Table fails ModeProblem 
   }
 
   alphabet = mode.alphabet.char_list()
+  if mode.is_utf8 and (mode.width != 8 or not alphabet.is_empty() or mode.group_size > 1) {
+    fail :not_utf8_shape
+  }
+
   digits = number_characters(alphabet)
   links = resolve_switches(mode, positions)
   prove mode.codes() == codes_of(links, mode.end_code)
   codes = sorted_codes(links, mode.end_code, mode.width)
+  if mode.is_utf8 and codes.first_where(code => code is 0..=191 | 194..=244) is some(code) {
+    fail :code_in_utf8(code)
+  }
 
   group_count = alphabet.size.checked_pow(mode.group_size) else fail :too_narrow
   if group_count > (1 << mode.width) - codes.size { fail :too_narrow }
@@ -121,6 +135,7 @@ fn Table.new(mode: Mode, positions: Map<Text, Size>) -> Table fails ModeProblem 
     group_size: mode.group_size,
     links,
     end_code: mode.end_code,
+    is_utf8: mode.is_utf8,
     digits,
     codes,
     short_widths: List.filled_by(mode.group_size, size => bits.width_for(alphabet.size.pow(size))),
@@ -252,6 +267,7 @@ spec fn Table.has_shape_of(self, mode: Mode) -> Bool {
     and @alphabet.map(character => Int(u32(character))) == utf8_chars(mode.alphabet)
     and @group_size == mode.group_size
     and @end_code == mode.end_code
+    and @is_utf8 == mode.is_utf8
     and @links.size == mode.switches.size
     and every i, link in @links {
       link.code == mode.switches[i].code and link.kind == mode.switches[i].kind

@@ -1,6 +1,6 @@
 // Which sets of modes are accepted, and what's said of those that aren't.
 
-import mixedmodes { Mode, ModeProblem, Scheme, SchemeError, counted, latch, shift }
+import mixedmodes { Mode, ModeProblem, Scheme, SchemeError, counted, latch, shift, utf8_mode }
 import random
 import ./drawn { Scale, draw }
 import ./layout { codes }
@@ -76,6 +76,47 @@ test "a mode that a message can stop in needs a way to pad" {
   expect Scheme([Mode { ..digits(), end_code: none, switches: [latch(15, to: "digits")] }]) succeeds
 }
 
+test "a UTF-8 mode's codes can only be the bytes that UTF-8 never uses" {
+  code = each(0..256)
+  mode = each(
+    utf8_mode("bytes", end_code: code),
+    utf8_mode("bytes", switches: [latch(code, to: "bytes")]),
+    utf8_mode("bytes", switches: [shift(code, to: "digits")]),
+    utf8_mode("bytes", switches: [counted(code, to: "digits", count_width: 4)]),
+  )
+
+  if code is 192 | 193 | 245..=255 {
+    expect Scheme([digits(), mode]) succeeds
+  } else {
+    expect Scheme([digits(), mode]) fails problem
+      and problem == :in_mode("bytes", :code_in_utf8(code))
+  }
+}
+
+test "a UTF-8 mode can be the first, and keeps the other rules for modes" {
+  expect refusal([utf8_mode("bytes", end_code: 192)]) == "accepted"
+  expect refusal([utf8_mode("bytes", end_code: 65)])
+    == `mode "bytes" can't use the code 65: UTF-8 only leaves 192, 193 and 245 to 255`
+  expect refusal([utf8_mode("bytes", end_code: 256)])
+    == `mode "bytes" is too narrow for the code 256`
+  expect Scheme([utf8_mode("bytes")]) fails :in_mode("bytes", :no_padding)
+  expect refusal([utf8_mode("bytes", switches: [latch(255, to: "bytes")], end_code: 255)])
+    == `mode "bytes" uses the code 255 twice`
+}
+
+test "a UTF-8 mode has no alphabet, no other width and no larger groups" {
+  bytes = utf8_mode("bytes", end_code: 255)
+  mode = each(
+    Mode { ..bytes, alphabet: "a" },
+    Mode { ..bytes, width: 7 },
+    Mode { ..bytes, width: 9 },
+    Mode { ..bytes, group_size: 2 },
+  )
+
+  expect refusal([mode])
+    == `mode "bytes" is UTF-8, so it needs a width of 8, no alphabet and a group size of 1`
+}
+
 // ## Drawn modes, good and bad
 
 // Returns all that's wrong with some modes, by the rules in README.md. It calls nothing in the
@@ -109,6 +150,13 @@ fn problems(modes: [Mode], mode: Mode, is_first: Bool) -> List<ModeProblem> {
   for code in taken {
     if taken.count(other => other == code) > 1 { found.push(:repeated_code(code)) }
     if code.bit_width() > mode.width { found.push(:code_too_wide(code)) }
+    if mode.is_utf8 and code <= 255 and code is not 192 | 193 | 245..=255 {
+      found.push(:code_in_utf8(code))
+    }
+  }
+
+  if mode.is_utf8 and (mode.alphabet, mode.width, mode.group_size) != ("", 8, 1) {
+    found.push(:not_utf8_shape)
   }
 
   var groups: i128 = 1
@@ -136,6 +184,7 @@ type Edit =
   | too_high_end_code
   | copy_code
   | misname_switch
+  | make_utf8
   | rename
   | remove
 
@@ -165,6 +214,7 @@ fn apply(edit rng: random.Rng, edit modes: List<Mode>, change: Edit) {
     :misname_switch => if not mode.switches.is_empty() {
       mode.switches[rng.below(mode.switches.size)].to = other_name
     }
+    :make_utf8 => mode = utf8_mode(mode.name, mode.switches, mode.end_code)
     :rename => mode.name = other_name
     :remove => _ = modes.remove(position)
   }
