@@ -3,6 +3,7 @@
 import ./bits { Width, number_of }
 import ./groups
 import ./tables { Link, Table, is_sound }
+import ./utf8
 
 // Bits that aren't a message. The position counts bits from 0, and is where the word at fault
 // starts. For a fault after a shift or a count, that's the switch.
@@ -11,7 +12,8 @@ pub data Damaged { position: Size, reason: Damage }
 pub type Damage =
   // The bits stop partway through something that isn't padding.
   | truncated
-  // The bits stand for no characters and no code.
+  // The bits stand for no characters and no code. In a UTF-8 mode, that's a byte that can't come
+  // next, or a count that runs out inside a character.
   | unknown_word
 
 Damaged is Shown {
@@ -88,20 +90,33 @@ fn read_step(tables: [Table], mode: Size, edit input: Input, edit text: List<Cha
     return none
   }
 
+  from_word = input.rest
   word = input.take_number(table.width)
   if table.end_code == word { return none }
   link = table.links.first_where(each_link => each_link.code == word) else {
-    text.append(groups.from_number(table, word, table.group_size) else fail :unknown_word)
+    if table.is_utf8 {
+      // The word isn't a code, so it's read again as a character's first byte.
+      input.rest = from_word
+      text.push(input.take_character(utf8.max_size))
+    } else {
+      text.append(groups.from_number(table, word, table.group_size) else fail :unknown_word)
+    }
+
     return mode
   }
 
+  target = tables[link.target]
   count = match link.kind {
     :latch => return link.target
+    :shift if target.is_utf8 => {
+      text.push(input.take_character(utf8.max_size))
+      return mode
+    }
     :shift => 1
     :counted(width) => input.take_number(width)
   }
 
-  read_run(tables[link.target], count, edit input, edit text)
+  read_run(target, count, edit input, edit text)
   mode
 }
 
@@ -141,10 +156,40 @@ fn read_run(table: Table, count: Int, edit input: Input, edit text: List<Char>) 
         and input.rest[table.run_bits(left)..] == (old input.rest)[table.run_bits(count)..]
     }
 
-    size = min(left, table.group_size)
-    number = input.take_number(table.group_width(size))
-    text.append(groups.from_number(table, number, size) else fail :unknown_word)
-    left -= size
+    if table.is_utf8 {
+      character = input.take_character(left)
+      text.push(character)
+      left -= character.utf8_size()
+    } else {
+      size = min(left, table.group_size)
+      number = input.take_number(table.group_width(size))
+      text.append(groups.from_number(table, number, size) else fail :unknown_word)
+      left -= size
+    }
+  }
+}
+
+// Reads a character of at most `room` bytes of UTF-8. Each byte is judged before the next is looked
+// for, so that the first fault decides.
+fn Input.take_character(edit self, room: Int) -> Char fails Damage {
+  claim @rest.size <= old @rest.size
+  claim if fails reason {
+    character_meaning([], old @rest, room) fails found and found == reason
+  }
+
+  claim if succeeds {
+    character_meaning([], old @rest, room) returns character
+      and result == character
+      and @rest == (old @rest)[8 * result.utf8_size()..]
+  }
+
+  var bytes = List<u8>()
+  loop {
+    if bytes.size >= room { fail :unknown_word }
+    byte = u8(@take_number(8))
+    if not utf8.can_follow(bytes, byte) { fail :unknown_word }
+    bytes.push(byte)
+    if utf8.finished(bytes) is some(character) { return character }
   }
 }
 
@@ -200,6 +245,7 @@ pub spec fn first_piece(tables: [Table], mode: Size, message: [Bool]) -> Piece? 
   word = number_of(message[..table.width])
   if table.end_code is some(code) and code == word { return none }
   link = link_for(table, word) else {
+    if table.is_utf8 { return character_piece(0, message, mode) }
     group = groups.group_for(table, word, table.group_size) else fail :unknown_word
     return Piece { text: group, size: table.width, next_mode: mode }
   }
@@ -210,6 +256,7 @@ pub spec fn first_piece(tables: [Table], mode: Size, message: [Bool]) -> Piece? 
 
   target = tables.get(link.target) else fail :unknown_word
   rest = message[table.width..]
+  if link.kind is :shift and target.is_utf8 { return character_piece(table.width, rest, mode) }
   count_width = if link.kind is :counted(width) { width } else { 0 }
   if rest.size < count_width { fail :truncated }
   count = if link.kind is :shift { 1 } else { number_of(rest[..count_width]) }
@@ -220,21 +267,48 @@ pub spec fn first_piece(tables: [Table], mode: Size, message: [Bool]) -> Piece? 
   }
 }
 
+// A piece that has one character of UTF-8, which is at the start of `rest`.
+spec fn character_piece(switch_bits: Int, rest: [Bool], mode: Size) -> Piece fails Damage {
+  character = character_meaning([], rest, utf8.max_size)
+  Piece { text: [character], size: switch_bits + 8 * character.utf8_size(), next_mode: mode }
+}
+
 pub spec fn link_for(table: Table, word: Int) -> Link? {
   table.links.first_where(link => link.code == word)
 }
 
-// The run of `count` characters at the start of some bits.
+// The run at the start of some bits, which has `count` characters, or that many bytes of UTF-8.
 pub spec fn run_meaning(table: Table, message: [Bool], count: Int) -> [Char] fails Damage {
   decreases count
   claim if succeeds { table.run_bits(count) <= message.size }
 
   if count <= 0 { return [] }
+  if table.is_utf8 {
+    character = character_meaning([], message, count)
+    byte_count = character.utf8_size()
+    return [character] + run_meaning(table, message[8 * byte_count..], count - byte_count)
+  }
+
   size = min(count, table.group_size)
   width = table.group_bits(size)
   if message.size < width { fail :truncated }
   group = groups.group_for(table, number_of(message[..width]), size) else fail :unknown_word
   group + run_meaning(table, message[width..], count - size)
+}
+
+// The character of at most `room` bytes that begins with `before`, and goes on in these bits.
+pub spec fn character_meaning(before: [u8], message: [Bool], room: Int) -> Char fails Damage {
+  decreases message.size
+  claim if succeeds {
+    before.size < result.utf8_size() <= room
+      and 8 * (result.utf8_size() - before.size) <= message.size
+  }
+
+  if before.size >= room { fail :unknown_word }
+  if message.size < 8 { fail :truncated }
+  bytes = before + [u8(number_of(message[..8]))]
+  if not utf8.begins_character(bytes) { fail :unknown_word }
+  utf8.character_for(bytes) else character_meaning(bytes, message[8..], room)
 }
 
 pub spec fn could_be_padding(table: Table, part: [Bool]) -> Bool {

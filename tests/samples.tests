@@ -1,6 +1,7 @@
 // Modes for the other tests to use.
 
-import mixedmodes { Mode, Switch, counted, latch, shift }
+import codec
+import mixedmodes { Mode, Switch, counted, latch, shift, utf8_mode }
 
 // The numeric, alphanumeric and byte modes of a QR code, with the counts of versions 1 to 9 unless
 // others are given.
@@ -52,6 +53,36 @@ pub fn labels() -> List<Mode> {
     Mode { name: "signs", width: 3, alphabet: "-/.#€é!😀" },
   ]
 }
+
+// Like a QR code's modes, with UTF-8 after a count of this many bits.
+pub fn counted_utf8(count_width: Int = 8) -> List<Mode> {
+  switches = [counted(1, to: "digits", count_width: 10), counted(4, to: "bytes", count_width)]
+  [
+    Mode { name: "header", width: 4, switches, end_code: 0 },
+    Mode { name: "digits", width: 10, alphabet: "0123456789", group_size: 3 },
+    utf8_mode("bytes"),
+  ]
+}
+
+// Capitals, with both a latch and a shift to UTF-8.
+pub fn latched_utf8() -> List<Mode> {
+  [
+    Mode {
+      name: "upper",
+      width: 5,
+      alphabet: "ABCDEFGHIJKLMNOPQRSTUVWXYZ ",
+      switches: [latch(28, to: "bytes"), shift(29, to: "bytes"), shift(30, to: "signs")],
+      end_code: 31,
+    },
+    utf8_mode("bytes", switches: [latch(254, to: "upper")], end_code: 255),
+    Mode { name: "signs", width: 2, alphabet: "-/#€" },
+  ]
+}
+
+pub fn lone_utf8() -> List<Mode> { [utf8_mode("bytes", end_code: 255)] }
+
+// Returns the bytes for some hex, which may have spaces.
+pub fn from_hex(hex: Str) -> List<u8> { codec.from_hex(hex.replace(" ", "")) else panic("not hex") }
 
 // Returns the bytes for a text of 0s and 1s, which may have spaces. A last byte that's short is
 // filled with zeros.

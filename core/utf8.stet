@@ -1,0 +1,57 @@
+// The bytes of a character in UTF-8.
+
+// The most bytes in one character.
+pub const max_size = 4
+
+// Whether a byte can come after these, which are the start of a character but not all of it.
+pub fn can_follow(before: [u8], byte: u8) -> Bool {
+  proved require is_unfinished(before)
+  claim result == begins_character(before + [byte])
+
+  match before {
+    [] => byte is 0x00..=0x7f | 0xc2..=0xf4
+    // Lower bytes would make overlong forms.
+    [0xe0] => byte is 0xa0..=0xbf
+    [0xf0] => byte is 0x90..=0xbf
+    // Higher bytes would make surrogates, or go above U+10FFFF.
+    [0xed] => byte is 0x80..=0x9f
+    [0xf4] => byte is 0x80..=0x8f
+    else => byte is 0x80..=0xbf
+  }
+}
+
+// Returns the character that these bytes begin, or none if it has more to come.
+pub fn finished(bytes: [u8]) -> Char? {
+  proved require begins_character(bytes)
+  claim result == character_for(bytes)
+
+  bytes.decode_char(0)?.0
+}
+
+// ## What the claims are written in
+
+// This takes UTF-8 from the standard library's definition.
+pub spec fn bytes_of(character: Char) -> [u8] {
+  claim result.size == character.utf8_size()
+
+  utf8_of(Int(u32(character)))
+}
+
+pub spec fn begins_character(bytes: [u8]) -> Bool {
+  any character: Char { bytes.is_prefix_of(bytes_of(character)) }
+}
+
+pub spec fn is_unfinished(bytes: [u8]) -> Bool {
+  begins_character(bytes) and character_for(bytes) is none
+}
+
+// The character that has just these bytes.
+pub spec fn character_for(bytes: [u8]) -> Char? {
+  claim every character: Char { (result == character) == (bytes == bytes_of(character)) }
+
+  if bytes.size == 0 or bytes.size != utf8_width(bytes[0]) or not utf8_whole(bytes, 0) {
+    return none
+  }
+
+  Char.of(u32(utf8_point(bytes, 0)))
+}
