@@ -39,7 +39,7 @@ pub fn latch(code: Code, to: Str) -> Switch { Switch { code, kind: :latch, to } 
 pub fn shift(code: Code, to: Str) -> Switch { Switch { code, kind: :shift, to } }
 
 // A switch that's followed by a count of `count_width` bits, and then by that many characters of
-// the mode `to`. The mode that it left then carries on.
+// the mode `to`, or that many bytes if it's a UTF-8 mode. The mode that it left then carries on.
 pub fn counted(code: Code, to: Str, count_width: FieldWidth) -> Switch {
   Switch { code, kind: :counted(count_width), to }
 }
@@ -71,10 +71,10 @@ pub fn Scheme.new(declared: [Mode]) -> Scheme fails SchemeError {
 pub data Unencodable { character: Char, position: Size, offset: Size, reason: Reason }
 
 pub type Reason =
-  // It's the first character that's in no mode's alphabet.
+  // It's the first character that's in no mode's alphabet, and there's no UTF-8 mode.
   | uncovered
-  // Every character is in some alphabet, but no path gets past this one. It may be left over from a
-  // group, or no switch may lead to its mode from there.
+  // Every character is in some mode, but no path gets past this one. It may be left over from a
+  // group, have too many bytes for a count, or have no switch that leads to its mode from there.
   | no_path
 
 Unencodable is Shown {
@@ -180,7 +180,8 @@ pub fn Scheme.encode_to_fit(self, text: Str, capacities: [Size]) -> Encoded
 
 fn Scheme.fill(self, text: [Char], path: Path, capacity: Size) -> Encoded {
   proved require path.cost <= capacity
-  proved require spells(@tables, text, path.steps), path.cost == path_bits(@tables, path.steps)
+  proved require spells(@tables, text, path.steps),
+    path.cost == path_bits(@tables, text, path.steps)
   claim never panics
   claim round_trip.holds_text(@tables, result.bytes, result.bit_count, text)
   claim @is_explained(result, text) and result.adds_up(text)
@@ -241,13 +242,13 @@ pub fn Scheme.decode_bits(self, bytes: [u8], bit_count: Size) -> Text fails Dama
 fn Scheme.cheapest_path(self, text: [Char]) -> Path fails Unencodable {
   claim never panics except [planner.too_many_bits]
   claim if succeeds {
-    spells(@tables, text, result.steps) and result.cost == path_bits(@tables, result.steps)
+    spells(@tables, text, result.steps) and result.cost == path_bits(@tables, text, result.steps)
   }
 
   claim if succeeds { @is_fewest(text, result.cost) }
   claim if fails problem { @is_fair_refusal(text, problem) }
 
-  uncovered = text.find_where(character => not @tables.any(table => table.digits.has(character)))
+  uncovered = text.find_where(character => not @tables.any(table => table.has(character)))
   if uncovered is some(position) {
     proof steps.no_path_spells(@tables, text, position)
     fail Unencodable.at(text, position, :uncovered)
@@ -326,10 +327,10 @@ spec fn Encoded.adds_up(self, text: [Char]) -> Bool {
 // Some path through the modes writes the text in this many bits, and none does in fewer.
 spec fn Scheme.is_fewest(self, text: [Char], bit_count: Int) -> Bool {
   (any path: List<Step> {
-    spells(@tables, text, path) and path_bits(@tables, path) == bit_count
+    spells(@tables, text, path) and path_bits(@tables, text, path) == bit_count
   })
     and every path: List<Step> {
-      if spells(@tables, text, path) { path_bits(@tables, path) >= bit_count }
+      if spells(@tables, text, path) { path_bits(@tables, text, path) >= bit_count }
     }
 }
 
@@ -346,7 +347,7 @@ spec fn Scheme.is_fair_refusal(self, text: [Char], problem: Unencodable) -> Bool
 }
 
 spec fn Scheme.has(self, character: Char) -> Bool {
-  any table in @tables { table.alphabet.has(character) }
+  any table in @tables { table.is_utf8 or table.alphabet.has(character) }
 }
 
 spec fn is_size_in_bytes(size: Int, characters: [Char]) -> Bool {

@@ -7,7 +7,7 @@ import ./modes { Code }
 import ./tables { Table, is_ascending }
 
 pub fn to_number(table: Table, group: [Char]) -> Int {
-  proved require group.size <= table.group_size, table.has_all(group)
+  proved require not table.is_utf8, group.size <= table.group_size, table.has_all(group)
   claim never panics
   claim result == number_for(table, group)
 
@@ -116,7 +116,7 @@ spec fn free_word(codes: [Code], value: Int) -> Int {
 // ## A group reads back
 
 pub proof fn reads_back(table: Table, group: [Char]) {
-  require 0 < group.size <= table.group_size, table.has_all(group)
+  require not table.is_utf8, 0 < group.size <= table.group_size, table.has_all(group)
   claim 0 <= number_for(table, group) < 1 << table.group_bits(group.size)
   claim group_for(table, number_for(table, group), group.size) == group
 
@@ -125,7 +125,7 @@ pub proof fn reads_back(table: Table, group: [Char]) {
 }
 
 proof fn value_reads_back(table: Table, group: [Char]) {
-  require table.has_all(group)
+  require not table.is_utf8, table.has_all(group)
   claim value_of(table, group) < table.alphabet.size.power(group.size)
   claim fits(table, value_of(table, group), group.size)
   claim characters_of(table, value_of(table, group), group.size) == group

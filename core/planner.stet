@@ -6,10 +6,11 @@
 
 part planner_proof
 
+import ./ruler { Ruler }
 import ./starts { Starts }
 import ./steps {
-  Step, Walk, covers, is_path, longest_run, mode_after, path_bits, paths_stop_at, position_after,
-  spells,
+  Step, Walk, allows, covers, is_path, longest_run, mode_after, path_bits, paths_stop_at,
+  position_after, spells,
 }
 import ./tables { Link, Table, is_sound }
 
@@ -25,25 +26,27 @@ data Arrival { cost: Size, step: Step? }
 type Row = List<Arrival?>
 
 // It has the rows that are finished, so the next row's position is `rows.size`.
-type Search { tables: [Table], text: [Char], rows: List<Row> }
+type Search { tables: [Table], text: [Char], ruler: read Ruler, rows: List<Row> }
+  claim @ruler.text == @text
 
 pub fn cheapest_path(tables: [Table], text: [Char]) -> Path fails Stuck {
   proved require is_sound(tables)
   claim never panics except [too_many_bits]
   claim if succeeds {
-    spells(tables, text, result.steps) and result.cost == path_bits(tables, result.steps)
+    spells(tables, text, result.steps) and result.cost == path_bits(tables, text, result.steps)
   }
 
   // If there's any path then one is found, and no other has fewer bits.
   claim every other: List<Step> {
-    if spells(tables, text, other) { succeeds and result.cost <= path_bits(tables, other) }
+    if spells(tables, text, other) { succeeds and result.cost <= path_bits(tables, text, other) }
   }
 
   claim if fails stuck {
     stuck.position < text.size and paths_stop_at(tables, text, stuck.position)
   }
 
-  var search = Search { tables, text, rows: [] }
+  ruler = Ruler(text)
+  var search = Search { tables, text, ruler, rows: [] }
   search.fill_rows()
   proof no_path_is_cheaper(tables, text, search.rows)
   mode = cheapest_mode(search.rows[text.size]) else {
@@ -65,13 +68,13 @@ fn Search.fill_rows(edit self) {
   @follow_latches(edit first)
   @rows.push(first)
 
-  // For each mode, how many of the latest characters are all in its alphabet.
+  // For each mode, how many of the latest characters are all in it.
   var covered = List.filled(@tables.size, Size(0))
-  var starts = new_starts(@tables)
+  var starts = new_starts(@tables, @ruler)
   for position in 0..@text.size {
     invariant @rows.size == position + 1 and is_filled(@tables, @text, @rows)
     invariant @counts_covered(covered, position)
-    invariant tracks_modes(@tables, @rows[..position], starts, covered)
+    invariant tracks_modes(@tables, @text, @rows[..position], starts)
 
     @advance(edit covered, edit starts)
     var row = List.filled_by(@tables.size, mode => @cheapest_arrival(mode, covered, starts[mode]))
@@ -84,21 +87,21 @@ fn Search.fill_rows(edit self) {
 }
 
 // For each mode and each of its links, these are where the run after that link could start.
-fn new_starts(tables: [Table]) -> List<List<Starts>> {
+fn new_starts(tables: [Table], ruler: read Ruler) -> List<List<Starts>> {
   proved require is_sound(tables)
   claim never panics
   claim result.size == tables.size
-  claim every mode, table in tables { are_new(tables, result[mode], table.links) }
+  claim every mode, table in tables { are_new(tables, ruler.text, result[mode], table.links) }
 
-  tables.map(table => new_starts_for(table.links, tables))
+  tables.map(table => new_starts_for(table.links, tables, ruler))
 }
 
-fn new_starts_for(links: [Link], tables: [Table]) -> List<Starts> {
+fn new_starts_for(links: [Link], tables: [Table], ruler: read Ruler) -> List<Starts> {
   proved require every link in links { link.target < tables.size }
   claim never panics
-  claim are_new(tables, result, links)
+  claim are_new(tables, ruler.text, result, links)
 
-  links.map(link => Starts(tables[link.target]))
+  links.map(link => Starts(tables[link.target], ruler))
 }
 
 // Takes in the character that comes just before the next row.
@@ -106,18 +109,18 @@ fn Search.advance(self, edit covered: List<Size>, edit starts: [List<Starts>]) {
   proved require is_sound(@tables), 0 < @rows.size <= @text.size
   proved require every row in @rows { row.size == @tables.size }
   proved require @counts_covered(covered, @rows.size - 1)
-  proved require tracks_modes(@tables, @rows[..@rows.size - 1], starts, covered)
+  proved require tracks_modes(@tables, @text, @rows[..@rows.size - 1], starts)
   claim never panics
-  claim @counts_covered(covered, @rows.size) and tracks_modes(@tables, @rows, starts, covered)
+  claim @counts_covered(covered, @rows.size) and tracks_modes(@tables, @text, @rows, starts)
 
   character = @text[@rows.size - 1]
   covered = List.filled_by(@tables.size, mode => {
-    if @tables[mode].digits.has(character) { covered[mode] + 1 } else { 0 }
+    if @tables[mode].has(character) { covered[mode] + 1 } else { 0 }
   })
 
   for mode in 0..@tables.size {
     invariant every later in mode..starts.size { identical(starts[later], (old starts)[later]) }
-    invariant every done in 0..mode { tracks_links(@tables, @rows, starts[done], done, covered) }
+    invariant every done in 0..mode { tracks_links(@tables, @text, @rows, starts[done], done) }
 
     @advance_starts(edit starts[mode], mode, covered)
   }
@@ -128,31 +131,51 @@ fn Search.advance_starts(self, edit starts: [Starts], mode: Size, covered: [Size
   proved require @rows.size > 0, every row in @rows { row.size == @tables.size }
   proved require starts.size == @tables[mode].links.size,
     every i, link in @tables[mode].links {
-      tracks(@tables, @rows[..@rows.size - 1], starts[i], mode, link)
-        and starts[i].earliest <= earliest_start(link, covered, @rows.size)
+      tracks(@tables, @text, @rows[..@rows.size - 1], starts[i], mode, link)
+        and is_earliest(@tables, @text, link, starts[i].earliest, @rows.size - 1)
     }
 
   claim never panics
-  claim tracks_links(@tables, @rows, starts, mode, covered)
+  claim tracks_links(@tables, @text, @rows, starts, mode)
 
   end = @rows.size
   for i, link in @tables[mode].links {
     invariant every j in i..starts.size { identical(starts[j], (old starts)[j]) }
     invariant every j, done in @tables[mode].links[..i] {
-      tracks(@tables, @rows, starts[j], mode, done)
-        and starts[j].earliest == earliest_start(done, covered, end)
+      tracks(@tables, @text, @rows, starts[j], mode, done)
+        and is_earliest(@tables, @text, done, starts[j].earliest, end)
     }
 
     starts[i].advance(@rows[end - 1][mode]?.cost)
-    starts[i].drop_before(end - min(covered[link.target], longest_run(link.kind)))
+    starts[i].drop_before(@earliest_start(link, covered, starts[i].earliest))
   }
+}
+
+// Returns the first place where a run after this link can start, if it's to stop at the next row.
+// `previous` is the answer for the row before.
+fn Search.earliest_start(self, link: Link, covered: [Size], previous: Size) -> Size {
+  proved require link.target < @tables.size, @rows.size > 0, @counts_covered(covered, @rows.size)
+  proved require is_earliest(@tables, @text, link, previous, @rows.size - 1)
+  claim never panics
+  claim previous <= result and is_earliest(@tables, @text, link, result, @rows.size)
+
+  target = @tables[link.target]
+  (end, longest) = (@rows.size, longest_run(link.kind))
+  if not (target.is_utf8 and link.kind is :counted(_)) {
+    return end - min(covered[link.target], longest)
+  }
+
+  // Carrying on from the previous answer passes each character once, however wide the count is.
+  var start = previous
+  while @ruler.count(target, start, end) > longest { start += 1 }
+  start
 }
 
 // Finds the best step that has characters, and that ends in this mode at the next row's position.
 fn Search.cheapest_arrival(self, mode: Size, covered: [Size], starts: [Starts]) -> Arrival? {
   proved require is_sound(@tables), mode < @tables.size, @counts_covered(covered, @rows.size)
   proved require every row in @rows { row.size == @tables.size }
-  proved require tracks_links(@tables, @rows, starts, mode, covered)
+  proved require tracks_links(@tables, @text, @rows, starts, mode)
   claim never panics except [too_many_bits]
   claim @is_real_arrival(result, mode) and @has_tried(result, mode, @tables[mode].links)
 
@@ -230,10 +253,10 @@ fn Search.follow_latches_from(self, edit row: Row, mode: Size) -> Bool {
 
 // Replaces `best` if it's cheaper to take `step` after `before`, and says whether it was.
 fn Search.improve(self, edit best: Arrival?, before: Arrival?, step: Step) -> Bool {
-  proved require step.is_declared(@tables)
+  proved require step.is_declared(@tables, @text), step.end <= @text.size
 
   so_far = before else return false
-  cost = Size.of(so_far.cost + step.cost(@tables)) else too_many_bits()
+  cost = Size.of(so_far.cost + step.cost(@tables, @ruler)) else too_many_bits()
   if best is some(rival) and rival.cost <= cost { return false }
   best = Arrival { cost, step }
   true
@@ -277,13 +300,14 @@ fn Search.trace_back(self, last_mode: Size) -> Path {
   proved require is_filled(@tables, @text, @rows), @rows.size == @text.size + 1
   proved require cell(@rows, @text.size, last_mode) is not none
   claim never panics
-  claim spells(@tables, @text, result.steps) and path_bits(@tables, result.steps) <= result.cost
+  claim spells(@tables, @text, result.steps)
+    and path_bits(@tables, @text, result.steps) <= result.cost
   claim cell(@rows, @text.size, last_mode) is some(found) and found.cost == result.cost
 
   var steps = List<Step>(), position = @text.size, mode = last_mode
   cost = @arrival_at(position, mode).cost
   while @arrival_at(position, mode).step is some(step) {
-    invariant arrives_within(cell(@rows, position, mode), cost - path_bits(@tables, steps))
+    invariant arrives_within(cell(@rows, position, mode), cost - path_bits(@tables, @text, steps))
     invariant leads_back_to(@tables, @text, steps, position, mode)
     decreases cell(@rows, position, mode)?.cost else 0
 

@@ -61,7 +61,7 @@ spec fn is_real(
   step.is_legal(tables, text)
     and step.end == rows.size
     and step.next_mode() == mode
-    and arrives_within(before, found.cost - step.bit_count(tables))
+    and arrives_within(before, found.cost - step.bit_count(tables, text))
 }
 
 spec fn is_real_row(tables: [Table], text: [Char], rows: [Row], row: [Arrival?]) -> Bool {
@@ -89,7 +89,7 @@ spec fn Search.is_real_arrival(self, arrival: Arrival?, mode: Size) -> Bool {
 }
 
 spec fn Search.beats(self, best: Arrival?, step: Step) -> Bool {
-  is_no_worse(best, cell(@rows, step.start, step.mode), step.bit_count(@tables))
+  is_no_worse(best, cell(@rows, step.start, step.mode), step.bit_count(@tables, @text))
 }
 
 // No group, and no run after one of these links, is a better way to the next row than `best` is.
@@ -124,18 +124,27 @@ spec fn Search.has_tried_starts(
 spec fn Search.counts_covered(self, covered: [Size], end: Int) -> Bool {
   covered.size == @tables.size and every mode, size in covered {
     covers(@tables[mode], @text, end - size, end)
-      and (size == end or not @tables[mode].digits.has(@text[end - size - 1]))
+      and (size == end or not @tables[mode].has(@text[end - size - 1]))
   }
 }
 
-spec fn are_new(tables: [Table], starts: [Starts], links: [Link]) -> Bool {
-  starts.size == links.size and every i, link in links { tracks(tables, [], starts[i], 0, link) }
+spec fn are_new(tables: [Table], text: [Char], starts: [Starts], links: [Link]) -> Bool {
+  starts.size == links.size
+    and every i, link in links { tracks(tables, text, [], starts[i], 0, link) }
 }
 
 // The starts are for this link's runs that stop just after these rows, and have the rows' costs.
-spec fn tracks(tables: [Table], rows: [Row], starts: Starts, mode: Int, link: Link) -> Bool {
+spec fn tracks(
+  tables: [Table],
+  text: [Char],
+  rows: [Row],
+  starts: Starts,
+  mode: Int,
+  link: Link,
+) -> Bool {
   link.target < tables.size
     and identical(starts.table, tables[link.target])
+    and starts.ruler.text == text
     and starts.end == rows.size
     and every position, cost in starts.costs { cost == cell(rows, position, mode)?.cost }
 }
@@ -143,30 +152,30 @@ spec fn tracks(tables: [Table], rows: [Row], starts: Starts, mode: Int, link: Li
 // Each of a mode's links has its starts, which go back just as far as a run can.
 spec fn tracks_links(
   tables: [Table],
+  text: [Char],
   rows: [Row],
   starts: [Starts],
   mode: Int,
-  covered: [Size],
 ) -> Bool {
   table = tables.get(mode) else return false
   starts.size == table.links.size and every i, link in table.links {
-    tracks(tables, rows, starts[i], mode, link)
-      and starts[i].earliest == earliest_start(link, covered, rows.size)
+    tracks(tables, text, rows, starts[i], mode, link)
+      and is_earliest(tables, text, link, starts[i].earliest, rows.size)
   }
 }
 
-spec fn tracks_modes(
-  tables: [Table],
-  rows: [Row],
-  starts: [List<Starts>],
-  covered: [Size],
-) -> Bool {
+spec fn tracks_modes(tables: [Table], text: [Char], rows: [Row], starts: [List<Starts>]) -> Bool {
   starts.size == tables.size
-    and every mode in 0..tables.size { tracks_links(tables, rows, starts[mode], mode, covered) }
+    and every mode in 0..tables.size { tracks_links(tables, text, rows, starts[mode], mode) }
 }
 
-spec fn earliest_start(link: Link, covered: [Size], end: Int) -> Int {
-  end - min(covered.get(link.target) else 0, longest_run(link.kind))
+// A run after this link that stops at `end` can start anywhere from `earliest`, and nowhere before.
+spec fn is_earliest(tables: [Table], text: [Char], link: Link, earliest: Int, end: Int) -> Bool {
+  target = tables.get(link.target) else return false
+  0 <= earliest <= end and every start in 0..end {
+    (start >= earliest)
+      == (covers(target, text, start, end) and allows(link.kind, target, text, start, end))
+  }
 }
 
 spec fn is_filled(tables: [Table], text: [Char], rows: [Row]) -> Bool {
@@ -177,7 +186,7 @@ spec fn is_filled(tables: [Table], text: [Char], rows: [Row]) -> Bool {
         is_no_worse(
           cell(rows, step.end, step.next_mode()),
           cell(rows, step.start, step.mode),
-          step.bit_count(tables),
+          step.bit_count(tables, text),
         )
       }
     }
@@ -188,22 +197,26 @@ proof fn add_row(tables: [Table], text: [Char], rows: [Row], row: Row) {
   require has_followed_latches(row, tables)
   require every step: Step {
     if step.is_legal(tables, text) and step.start < step.end == rows.size {
-      is_no_worse(in_row(row, step.mode), cell(rows, step.start, step.mode), step.bit_count(tables))
+      is_no_worse(
+        in_row(row, step.mode),
+        cell(rows, step.start, step.mode),
+        step.bit_count(tables, text),
+      )
     }
   }
 
   claim is_filled(tables, text, rows + [row])
 }
 
-spec fn is_matched(tables: [Table], rows: [Row], path: [Step]) -> Bool {
+spec fn is_matched(tables: [Table], text: [Char], rows: [Row], path: [Step]) -> Bool {
   arrival = cell(rows, position_after(path, path.size), mode_after(path, path.size))
-  arrives_within(arrival, path_bits(tables, path))
+  arrives_within(arrival, path_bits(tables, text, path))
 }
 
 proof fn no_path_is_cheaper(tables: [Table], text: [Char], rows: [Row]) {
   require is_filled(tables, text, rows), rows.size == text.size + 1
   claim every path: List<Step> {
-    if is_path(tables, text, path) { is_matched(tables, rows, path) }
+    if is_path(tables, text, path) { is_matched(tables, text, rows, path) }
   } by {
     path_is_matched(tables, text, rows, path)
   }
@@ -211,7 +224,7 @@ proof fn no_path_is_cheaper(tables: [Table], text: [Char], rows: [Row]) {
 
 proof fn path_is_matched(tables: [Table], text: [Char], rows: [Row], path: [Step]) {
   require is_filled(tables, text, rows), rows.size == text.size + 1, is_path(tables, text, path)
-  claim is_matched(tables, rows, path)
+  claim is_matched(tables, text, rows, path)
 
   if path.size > 0 { path_is_matched(tables, text, rows, path[..path.size - 1]) }
 }

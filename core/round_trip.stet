@@ -22,7 +22,7 @@ pub proof fn reads_back(tables: [Table], text: [Char], path: [Step], bytes: [u8]
   require is_sound(tables), spells(tables, text, path), unpadded.size <= 8 * bytes.size
   require bits_of(bytes) == unpadded + padding(tables, mode, 8 * bytes.size - unpadded.size)
 
-  claim holds_text(tables, bytes, path_bits(tables, path), text)
+  claim holds_text(tables, bytes, path_bits(tables, text, path), text)
 
   path_reads_back(tables, text, path, [], [])
   prove every size in unpadded.size..=8 * bytes.size {
@@ -52,7 +52,7 @@ pub proof fn path_reads_back(
 
   require is_sound(tables), is_path(tables, text, path)
 
-  claim path_encoding(tables, text, path).size == path_bits(tables, path)
+  claim path_encoding(tables, text, path).size == path_bits(tables, text, path)
   claim 0 <= mode < tables.size and tables[mode].can_pad()
   claim if meaning(tables, Size(mode), rest) == after {
     meaning(tables, 0, path_encoding(tables, text, path) + rest)
@@ -74,7 +74,7 @@ pub proof fn path_reads_back(
 
 proof fn step_reads_back(tables: [Table], text: [Char], step: Step, rest: [Bool], after: [Char]) {
   require step.is_legal(tables, text)
-  claim step_encoding(tables, text, step).size == step.bit_count(tables)
+  claim step_encoding(tables, text, step).size == step.bit_count(tables, text)
   claim if meaning(tables, step.next_mode(), rest) == after {
     meaning(tables, step.mode, step_encoding(tables, text, step) + rest)
       == text[step.start..step.end] + after

@@ -72,13 +72,14 @@ fn of_step(tables: [Table], text: [Char], step: Step) -> Segment {
   claim result.is_step(tables, text, step)
 
   table = tables[step.mode]
+  run = text[step.start..step.end]
   group = Segment {
     mode: table.name,
     entry: :current,
-    text: Text.from_chars(text[step.start..step.end]),
+    text: Text.from_chars(run),
     position: step.start,
     switch_bits: 0,
-    text_bits: table.width,
+    text_bits: if table.is_utf8 { 8 * table.count(run) } else { table.width },
   }
 
   link = step.link else return group
@@ -92,7 +93,7 @@ fn of_step(tables: [Table], text: [Char], step: Step) -> Segment {
       :counted(_) => :counted
     },
     switch_bits: table.width + count_width(link.kind),
-    text_bits: target.run_width(step.end - step.start),
+    text_bits: target.run_width(target.count(run)),
   }
 }
 
@@ -186,9 +187,9 @@ spec fn Segment.describes(
       :latch => @entry is :latch and switch == code and after == link.target
       :shift => @entry is :shift and switch == code and after == before and run.size == 1
       :counted(width) => @entry is :counted
-        and switch == code + field(run.size, width)
+        and switch == code + field(target.count_for(run), width)
         and after == before
-        and run.size < 1 << width
+        and target.count_for(run) < 1 << width
     }
   }
 }

@@ -3,13 +3,16 @@
 // A run is the characters after a shift or a count. Take two starts that are a whole number of
 // groups apart. Wherever their runs end, they have the same short group, so the one that's cheaper
 // now always will be. Such starts share a lane, which only keeps those that could still be its
-// cheapest, and only the first in each lane has to be tried.
+// cheapest, and only the first in each lane has to be tried. A UTF-8 mode has no short groups, so
+// it has one lane.
 
+import ./ruler { Ruler }
 import ./tables { Table }
 
 // A run of this table's characters is to stop at `end`, and can start anywhere from `earliest`.
 pub type Starts {
   pub readonly table: read Table,
+  pub readonly ruler: read Ruler,
   pub readonly earliest: Size = 0,
   pub readonly end: Size = 0,
   // The cost of getting to each position before the end, which is none if no path does.
@@ -17,8 +20,12 @@ pub type Starts {
   // There's one for each remainder of a position by the group size.
   lanes: List<Lane>,
 }
-  claim @earliest <= @end and @costs.size == @end and @lanes.size == @table.group_size
-  claim every number, lane in @lanes { lane.stands_for(@table, number, @costs, @earliest) }
+  claim @earliest <= @end <= @ruler.text.size
+    and @costs.size == @end
+    and @lanes.size == @table.group_size
+  claim every number, lane in @lanes {
+    lane.stands_for(@table, @ruler.text, number, @costs, @earliest)
+  }
 
 // The level is the cost, less the bits of the full groups that would fit before this position. That
 // makes the starts in a lane comparable.
@@ -32,21 +39,23 @@ type Lane { queue: Deque<Start> }
     }
   }
 
-pub fn Starts.new(table: read Table) -> Starts {
-  claim identical(result.table, table) and result.end == 0
+pub fn Starts.new(table: read Table, ruler: read Ruler) -> Starts {
+  claim identical(result.table, table) and result.ruler.text == ruler.text and result.end == 0
 
-  Starts { table, lanes: List.filled_by(table.group_size, _ => Lane { queue: Deque() }) }
+  Starts { table, ruler, lanes: List.filled_by(table.group_size, _ => Lane { queue: Deque() }) }
 }
 
 // Moves the end on by a character. `cost` is that of getting to the old end.
 pub fn Starts.advance(edit self, cost: Size?) {
-  proved require @end < 1 << 56
+  proved require @end < @ruler.text.size
   claim never panics
   claim @costs == old @costs + [cost]
-  claim identical(@table, old @table) and @earliest == old @earliest
+  claim identical(@table, old @table)
+    and @ruler.text == old @ruler.text
+    and @earliest == old @earliest
 
   if cost is some(bits) {
-    level = bits - @end / @table.group_size * @table.width
+    level = bits - @ruler.count(@table, 0, @end) / @table.group_size * @table.width
     @lanes[@end % @table.group_size].add(Start { position: @end, cost: bits, level })
   }
 
@@ -58,11 +67,11 @@ pub fn Starts.drop_before(edit self, position: Size) {
   proved require @earliest <= position <= @end
   claim never panics
   claim @earliest == position
-  claim identical(@table, old @table) and @costs == old @costs
+  claim identical(@table, old @table) and @ruler.text == old @ruler.text and @costs == old @costs
 
   for number in 0..@lanes.size {
     invariant every i, lane in @lanes {
-      lane.stands_for(@table, i, @costs, if i < number { position } else { @earliest })
+      lane.stands_for(@table, @ruler.text, i, @costs, if i < number { position } else { @earliest })
     }
 
     @lanes[number].drop_before(position)
@@ -86,7 +95,7 @@ pub fn Starts.cheapest(self) -> Size? {
 
     proof first_is_cheapest(self, number)
     start = lane.queue.first() else continue
-    total = start.cost + @table.run_width(@end - start.position)
+    total = start.cost + @table.run_width(@ruler.count(@table, start.position, @end))
     if best is some(rival) and (lowest, rival) < (total, start.position) { continue }
     (best, lowest) = (start.position, total)
   }
@@ -142,7 +151,7 @@ fn Lane.drop_before(edit self, position: Size) {
 // The bits of getting to this position, and then of the run from there to the end.
 pub spec fn Starts.total(self, position: Int) -> Int? {
   if not (0 <= position < @costs.size) { return none }
-  (try @costs[position]) + @table.run_bits(@end - position)
+  (try @costs[position]) + @table.run_bits(@table.count_between(@ruler.text, position, @end))
 }
 
 pub spec fn Starts.is_no_worse(self, best: Size?, position: Int) -> Bool {
@@ -151,16 +160,23 @@ pub spec fn Starts.is_no_worse(self, best: Size?, position: Int) -> Bool {
 }
 
 // The lane only has real starts, and any that it leaves out is matched by one that it has.
-spec fn Lane.stands_for(self, table: Table, number: Int, costs: [Size?], earliest: Int) -> Bool {
+spec fn Lane.stands_for(
+  self,
+  table: Table,
+  text: [Char],
+  number: Int,
+  costs: [Size?],
+  earliest: Int,
+) -> Bool {
   (every start in @queue {
     earliest <= start.position < costs.size
       and start.position % table.group_size == number
       and costs[start.position] == start.cost
-      and start.level == level_of(table, start.position, start.cost)
+      and start.level == level_of(table, text, start.position, start.cost)
   })
     and every position, arrival in costs {
       if position >= earliest and position % table.group_size == number and arrival is some(cost) {
-        @matches(position, level_of(table, position, cost))
+        @matches(position, level_of(table, text, position, cost))
       }
     }
 }
@@ -170,8 +186,8 @@ spec fn Lane.matches(self, position: Int, level: Int) -> Bool {
   any start in @queue { start.position >= position and start.level <= level }
 }
 
-spec fn level_of(table: Table, position: Int, cost: Int) -> Int {
-  cost - position / table.group_size * table.width
+spec fn level_of(table: Table, text: [Char], position: Int, cost: Int) -> Int {
+  cost - table.count_between(text, 0, position) / table.group_size * table.width
 }
 
 proof fn first_is_cheapest(starts: Starts, number: Int) {
@@ -184,16 +200,19 @@ proof fn first_is_cheapest(starts: Starts, number: Int) {
     }
   } by {
     if first is some(start) {
-      levels_compare(starts.table, start.position, position, starts.end)
+      levels_compare(starts.table, starts.ruler.text, start.position, position, starts.end)
     }
   }
 }
 
 // Two starts in one lane differ by the same full groups, wherever their runs end.
-proof fn levels_compare(table: Table, a: Int, b: Int, end: Int) {
-  require 0 <= a <= end, 0 <= b <= end, a % table.group_size == b % table.group_size
-  claim table.run_bits(end - a) - level_of(table, a, 0)
-    == table.run_bits(end - b) - level_of(table, b, 0)
+proof fn levels_compare(table: Table, text: [Char], a: Int, b: Int, end: Int) {
+  require 0 <= a <= end,
+    0 <= b <= end,
+    end <= text.size,
+    a % table.group_size == b % table.group_size
+  claim table.run_bits(table.count_between(text, a, end)) - level_of(table, text, a, 0)
+    == table.run_bits(table.count_between(text, b, end)) - level_of(table, text, b, 0)
 
   spec size = table.group_size
   division_is_unique(end - a, size, (end - b) / size + b / size - a / size, (end - b) % size)

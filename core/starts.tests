@@ -1,5 +1,6 @@
 import random
 import ./modes { Mode }
+import ./ruler { Ruler }
 import ./tables
 
 // Which of several cheapest starts is chosen isn't proved, and it decides the bits that are
@@ -10,7 +11,9 @@ test "the cheapest start is the first that trying them all would find" (seed: u6
   compiled = tables.compile([mode])
   table = compiled[0]
 
-  var starts = Starts(table), costs = List<Size?>()
+  text = List.filled(40, '0')
+  ruler = Ruler(text)
+  var starts = Starts(table, ruler), costs = List<Size?>()
   for end in 1..=40 {
     // These rise about as fast as a run's bits do, so many are tied.
     cost: Size? = if rng.below(5) == 0 { none } else { table.run_width(end - 1) + rng.below(3) }

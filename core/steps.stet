@@ -2,10 +2,11 @@
 
 import ./bits { Width }
 import ./modes { SwitchKind }
+import ./ruler { Ruler }
 import ./tables { Link, Table }
 
 // Writes the characters in start..end, beginning in the mode `mode`. With no link, they're one full
-// group of that mode. A latch has no characters.
+// group of that mode, which in a UTF-8 mode is one character. A latch has no characters.
 pub data Step { mode: Size, link: Link?, start: Size, end: Size }
 
 // The mode that the next step begins in.
@@ -13,14 +14,18 @@ pub fn Step.next_mode(self) -> Size {
   if @link is some(link) and link.kind is :latch { link.target } else { @mode }
 }
 
-pub fn Step.cost(self, tables: [Table]) -> Int {
-  proved require @is_declared(tables)
+pub fn Step.cost(self, tables: [Table], ruler: Ruler) -> Int {
+  proved require @is_declared(tables, ruler.text), @end <= ruler.text.size
   claim never panics
-  claim result == @bit_count(tables) and result <= 1 << 62
+  claim result == @bit_count(tables, ruler.text) and result <= 1 << 62
 
-  word = tables[@mode].width
-  link = @link else return word
-  word + count_width(link.kind) + tables[link.target].run_width(@end - @start)
+  table = tables[@mode]
+  link = @link else {
+    return if table.is_utf8 { 8 * ruler.count(table, @start, @end) } else { table.width }
+  }
+
+  target = tables[link.target]
+  table.width + count_width(link.kind) + target.run_width(ruler.count(target, @start, @end))
 }
 
 // The bits that a switch spends on saying how many characters follow.
@@ -31,7 +36,8 @@ pub fn count_width(kind: SwitchKind) -> Width {
   }
 }
 
-// The most characters that can follow a switch before the next word.
+// The most characters that can follow a switch before the next word. After a count to a UTF-8 mode,
+// it's the most bytes.
 pub fn longest_run(kind: SwitchKind) -> Int {
   match kind {
     :latch => 0
@@ -77,23 +83,29 @@ pub spec fn mode_after(path: [Step], count: Int) -> Int {
   if 0 < count <= path.size { path[count - 1].next_mode() } else { 0 }
 }
 
-pub spec fn path_bits(tables: [Table], path: [Step]) -> Int {
-  path.sum(step => step.bit_count(tables))
+pub spec fn path_bits(tables: [Table], text: [Char], path: [Step]) -> Int {
+  path.sum(step => step.bit_count(tables, text))
 }
 
 pub spec fn Step.is_legal(self, tables: [Table], text: [Char]) -> Bool {
-  @is_declared(tables) and covers(tables[@text_mode()], text, @start, @end)
+  @is_declared(tables, text) and covers(tables[@text_mode()], text, @start, @end)
 }
 
 // The step's mode has such a word, and it allows this many characters.
-pub spec fn Step.is_declared(self, tables: [Table]) -> Bool {
+pub spec fn Step.is_declared(self, tables: [Table], text: [Char]) -> Bool {
   if @mode >= tables.size { return false }
-  size = @end - @start
-  link = @link else return size == tables[@mode].group_size
-  tables[@mode].links.has(link) and link.target < tables.size and match link.kind {
-    :latch => size == 0
-    :shift => size == 1
-    :counted(width) => 0 <= size < 1 << width
+  link = @link else return @end - @start == tables[@mode].group_size
+  tables[@mode].links.has(link)
+    and link.target < tables.size
+    and allows(link.kind, tables[link.target], text, @start, @end)
+}
+
+// A switch of this kind to this mode has room for the characters in start..end.
+pub spec fn allows(kind: SwitchKind, target: Table, text: [Char], start: Int, end: Int) -> Bool {
+  match kind {
+    :latch => end == start
+    :shift => end == start + 1
+    :counted(width) => start <= end and target.count_between(text, start, end) < 1 << width
   }
 }
 
@@ -103,31 +115,33 @@ pub spec fn Step.text_mode(self) -> Size {
 }
 
 pub spec fn covers(table: Table, text: [Char], start: Int, end: Int) -> Bool {
-  0 <= start <= end <= text.size and every i in start..end { table.digits.has(text[i]) }
+  0 <= start <= end <= text.size and every i in start..end { table.has(text[i]) }
 }
 
-pub spec fn Step.bit_count(self, tables: [Table]) -> Int {
+pub spec fn Step.bit_count(self, tables: [Table], text: [Char]) -> Int {
   claim result >= 0
 
   if @mode >= tables.size or @text_mode() >= tables.size { return 0 }
   word = tables[@mode].width
-  link = @link else return word
+  table = tables[@text_mode()]
+  text_bits = table.run_bits(table.count_between(text, @start, @end))
+  link = @link else return if table.is_utf8 { text_bits } else { word }
   match link.kind {
     :latch => word
-    :shift => word + tables[link.target].run_bits(1)
-    :counted(width) => word + width + tables[link.target].run_bits(@end - @start)
+    :shift => word + text_bits
+    :counted(width) => word + width + text_bits
   }
 }
 
 pub proof fn no_path_spells(tables: [Table], text: [Char], position: Size) {
-  require position < text.size, every table in tables { not table.digits.has(text[position]) }
+  require position < text.size, every table in tables { not table.has(text[position]) }
   claim every path: List<Step> { not spells(tables, text, path) } by {
     if is_path(tables, text, path) { stops_before(tables, text, position, path, path.size) }
   }
 }
 
 proof fn stops_before(tables: [Table], text: [Char], position: Size, path: [Step], count: Int) {
-  require position < text.size, every table in tables { not table.digits.has(text[position]) }
+  require position < text.size, every table in tables { not table.has(text[position]) }
   require is_path(tables, text, path), 0 <= count <= path.size
   claim position_after(path, count) <= position
 

@@ -5,6 +5,7 @@ import ./modes {
   Code, FieldWidth, GroupSize, Mode, ModeProblem, SchemeError, SwitchKind, have_fault,
   is_used_by_utf8,
 }
+import ./utf8
 
 // A switch whose target is a position in the list of tables.
 pub data Link { code: Code, kind: SwitchKind, target: Size }
@@ -203,6 +204,16 @@ fn sorted_codes(links: [Link], end_code: Code?, width: FieldWidth) -> List<Code>
   codes
 }
 
+pub fn Table.has(self, character: Char) -> Bool { @is_utf8 or @digits.has(character) }
+
+// Returns the count for a run of characters. A UTF-8 mode counts their bytes.
+pub fn Table.count(self, run: [Char]) -> Size {
+  claim never panics
+  claim result == @count_for(run)
+
+  if @is_utf8 { run.sum(character => character.utf8_size()) } else { run.size }
+}
+
 pub fn Table.first_latch(self) -> Link? {
   // The claims about padding call this too, so they wouldn't notice if it chose another latch.
   claim every j, link in @links {
@@ -222,7 +233,7 @@ pub fn Table.group_width(self, size: Size) -> Width {
 }
 
 // Returns the bits that this many characters take after a shift or a count: as many full groups as
-// they make, and then a short one.
+// they make, and then a short one. In a UTF-8 mode, the size is in bytes, which take a word each.
 pub fn Table.run_width(self, size: Int) -> Int {
   require size >= 0
   claim result == @run_bits(size)
@@ -319,7 +330,16 @@ spec fn is_unknown(problem: ModeProblem, mode: Mode, positions: Map<Text, Size>)
 }
 
 pub spec fn Table.has_all(self, characters: [Char]) -> Bool {
-  every character in characters { @digits.has(character) }
+  every character in characters { @has(character) }
+}
+
+pub spec fn Table.count_for(self, run: [Char]) -> Int {
+  if @is_utf8 { utf8.size_of(run) } else { run.size }
+}
+
+// The same for the characters in start..end.
+pub spec fn Table.count_between(self, text: [Char], start: Int, end: Int) -> Int {
+  if @is_utf8 { utf8.offset(text, end) - utf8.offset(text, start) } else { end - start }
 }
 
 pub spec fn Table.group_bits(self, size: Int) -> Int {

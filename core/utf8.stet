@@ -3,6 +3,12 @@
 // The most bytes in one character.
 pub const max_size = 4
 
+pub fn to_bytes(character: Char) -> List<u8> {
+  claim result == bytes_of(character)
+
+  "{character}".into_bytes()
+}
+
 // Whether a byte can come after these, which are the start of a character but not all of it.
 pub fn can_follow(before: [u8], byte: u8) -> Bool {
   proved require is_unfinished(before)
@@ -35,6 +41,18 @@ pub spec fn bytes_of(character: Char) -> [u8] {
   claim result.size == character.utf8_size()
 
   utf8_of(Int(u32(character)))
+}
+
+pub spec fn size_of(characters: [Char]) -> Int {
+  characters.sum(character => character.utf8_size())
+}
+
+// The bytes that come before this position in a text.
+pub spec fn offset(text: [Char], position: Int) -> Int {
+  decreases position
+
+  if not (0 < position <= text.size) { return 0 }
+  offset(text, position - 1) + text[position - 1].utf8_size()
 }
 
 pub spec fn begins_character(bytes: [u8]) -> Bool {

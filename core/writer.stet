@@ -4,6 +4,7 @@ import ./bits { bits_of, field }
 import ./groups
 import ./steps { Step, is_path, mode_after }
 import ./tables { Table, is_sound }
+import ./utf8
 
 // Returns exactly `byte_count` bytes, which have to have room for the path.
 pub fn write(tables: [Table], text: [Char], path: [Step], byte_count: Size) -> List<u8> {
@@ -36,8 +37,9 @@ fn put_step(edit out: List<Bool>, tables: [Table], text: [Char], step: Step) {
   link = step.link else return put_group(edit out, table, run)
 
   bits.put(edit out, link.code, table.width)
-  if link.kind is :counted(width) { bits.put(edit out, run.size, width) }
-  put_run(edit out, tables[link.target], run)
+  target = tables[link.target]
+  if link.kind is :counted(width) { bits.put(edit out, target.count(run), width) }
+  put_run(edit out, target, run)
 }
 
 fn put_run(edit out: List<Bool>, table: Table, run: [Char]) {
@@ -60,6 +62,8 @@ fn put_group(edit out: List<Bool>, table: Table, group: [Char]) {
   proved require 0 < group.size <= table.group_size, table.has_all(group)
   claim never panics
   claim out == old out + group_encoding(table, group)
+
+  if table.is_utf8 { return out.append(bits.from_bytes(utf8.to_bytes(group[0]))) }
 
   proof groups.reads_back(table, group)
   bits.put(edit out, groups.to_number(table, group), table.group_width(group.size))
@@ -107,13 +111,13 @@ pub spec fn step_encoding(tables: [Table], text: [Char], step: Step) -> [Bool] {
   run = text[step.start..step.end]
   link = step.link else return group_encoding(table, run)
   target = tables.get(link.target) else return []
-  count = if link.kind is :counted(width) { field(run.size, width) } else { [] }
+  count = if link.kind is :counted(width) { field(target.count_for(run), width) } else { [] }
   field(link.code, table.width) + count + run_encoding(target, run)
 }
 
 pub spec fn run_encoding(table: Table, run: [Char]) -> [Bool] {
   decreases run.size
-  claim result.size == table.run_bits(run.size)
+  claim result.size == table.run_bits(table.count_for(run))
 
   if run.size == 0 { return [] }
   size = min(run.size, table.group_size)
@@ -121,6 +125,7 @@ pub spec fn run_encoding(table: Table, run: [Char]) -> [Bool] {
 }
 
 pub spec fn group_encoding(table: Table, group: [Char]) -> [Bool] {
+  if table.is_utf8 and group.first() is some(character) { return bits_of(utf8.bytes_of(character)) }
   field(groups.number_for(table, group), table.group_bits(group.size))
 }
 
