@@ -69,7 +69,7 @@ test "it agrees with a slow model, on random modes" (seed: u64) {
   for text in sample.texts {
     characters = text.char_list()
     costs = model.prefix_costs(modes, characters)
-    uncovered = characters.find_where(c => not modes.any(mode => mode.alphabet.char_list().has(c)))
+    uncovered = characters.find_where(c => not modes.any(mode => model.has(mode, c)))
     if costs[characters.size] is some(cost) {
       expect scheme.bits_needed(text) == cost
     } else {

@@ -62,7 +62,7 @@ test "any container gives back the text, and no smaller one would do" (seed: u64
     needed = scheme.bits_needed(text) catch _ { continue }
 
     // A long text gets containers near its own size, since it would fit in none of the others.
-    smallest = if scale is :large { max(0, needed - 16) } else { 0 }
+    smallest = if scale is :large | :large_utf8 { max(0, needed - 16) } else { 0 }
     capacities = sizes.map(size => Size(smallest + size))
     if capacities.all(size => size < needed) {
       expect scheme.encode_to_fit(text, capacities) fails TooLong(problem)

@@ -4,7 +4,7 @@ import mixedmodes { Damaged, Mode, Scheme, counted }
 import random
 import ./drawn { Scale, draw }
 import ./layout { digits_of }
-import ./samples { bytes_of, labels, qr }
+import ./samples { bytes_of, counted_utf8, labels, latched_utf8, lone_utf8, qr }
 
 test "a label with every kind of switch reads back" {
   scheme = Scheme(labels())
@@ -95,7 +95,7 @@ test "an empty counted segment has no characters" {
 
 // This takes the decoder as the meaning of the modes, so it shares nothing with the planner.
 test "no string of up to 10 bits says a text in fewer bits than the encoder does" (seed: u64) {
-  scheme = Scheme(draw(seed, :small).modes)
+  scheme = Scheme(draw(seed, each(Scale.small, Scale.small_utf8)).modes)
   for size in 0..=10 {
     for number in 0..1 << size {
       bytes = u16(number << (16 - size)).be_bytes()
@@ -131,7 +131,7 @@ fn expect_same_reading(scheme: Scheme, modes: [Mode], digits: Str) {
 }
 
 test "every string of up to 8 bits is read or refused as the second reader does it" (seed: u64) {
-  modes = draw(seed, :small).modes
+  modes = draw(seed, each(Scale.small, Scale.small_utf8)).modes
   scheme = Scheme(modes)
   for byte in 0..256 {
     for size in 0..=8 {
@@ -164,5 +164,33 @@ test "a damaged message is read or refused as the second reader does it" (seed: 
     for harm in Harm.all {
       expect_same_reading(scheme, sample.modes, harmed(digits, harm, rng.below(digits.size)))
     }
+  }
+}
+
+// These are the bytes at the edges of UTF-8's ranges, and the modes' codes.
+const edge_bytes: List<u8> = [
+  0x00, 0x7f, 0x80, 0x8f, 0x90, 0x9f, 0xa0, 0xbf, 0xc0, 0xc1, 0xc2, 0xdf, 0xe0, 0xe1, 0xed, 0xef,
+  0xf0, 0xf1, 0xf4, 0xf5, 0xfe, 0xff,
+]
+
+test "bytes that may not be UTF-8 are read or refused as the second reader does it" (seed: u64) {
+  // A message's start, and then a latch, a shift or a count.
+  (modes, start) = each(
+    (lone_utf8(), ""),
+    (latched_utf8(), "0000011100"),
+    (latched_utf8(), "0000011101"),
+    (counted_utf8(count_width: 3), "0100{(seed % 8).to_radix(2, 3)}"),
+  )
+
+  scheme = Scheme(modes)
+  var rng = random.new(seed)
+  for lead in edge_bytes {
+    // Most of the later bytes are continuation bytes, or few would get as far as the fourth.
+    later = List.filled_by(4, _ => {
+      edge_bytes[if rng.below(4) == 0 { rng.below(edge_bytes.size) } else { 2 + rng.below(6) }]
+    })
+
+    digits = start + digits_of([lead] + later)
+    for size in start.size..=digits.size by 4 { expect_same_reading(scheme, modes, digits[..size]) }
   }
 }

@@ -1,11 +1,11 @@
 // Random modes, and texts to write in them.
 
-import mixedmodes { Mode, Switch, counted, latch, shift }
+import mixedmodes { Mode, Switch, counted, latch, shift, utf8_mode }
 import random
 
 // Small samples are crowded with ties and dead ends. Large ones reach the limits of words, groups
-// and counts.
-pub type Scale = small | large
+// and counts. Each comes with alphabets alone, and with at least one UTF-8 mode.
+pub type Scale = small | large | small_utf8 | large_utf8
 
 pub data Sample { modes: List<Mode>, texts: List<Text> }
 
@@ -16,12 +16,32 @@ pub fn draw(seed: u64, scale: Scale) -> Sample {
       modes: small_modes(seed),
       texts: List.filled_by(5, round => short_text(seed +% u64(round))),
     }
-    :large => {
+    :small_utf8 => Sample {
+      modes: with_utf8(edit rng, small_modes(seed)),
+      texts: List.filled_by(5, round => {
+        short_text(seed +% u64(round)).replace("c", ["c", "€", "😀"][round % 3])
+      }),
+    }
+    :large | :large_utf8 => {
       mode_count = 1 + rng.below(6)
-      modes = List.filled_by(mode_count, number => large_mode(edit rng, number, mode_count))
+      var modes = List.filled_by(mode_count, number => large_mode(edit rng, number, mode_count))
+      if scale is :large_utf8 { modes = with_utf8(edit rng, modes) }
       Sample { texts: [long_text(edit rng, modes, 40), long_text(edit rng, modes, 400)], modes }
     }
   }
+}
+
+// Makes one or two of the modes UTF-8 modes. They keep their switches, with new codes.
+fn with_utf8(edit rng: random.Rng, take modes: List<Mode>) -> List<Mode> {
+  for _ in 0..1 + rng.below(2) {
+    var codes = [192, 193] + List.filled_by(11, i => 245 + i)
+    rng.shuffle(edit codes)
+    edit mode = modes[rng.below(modes.size)]
+    for i, edit switch in mode.switches { switch.code = codes[i] }
+    mode = utf8_mode(mode.name, mode.switches, mode.end_code.map(_ => codes[12]))
+  }
+
+  modes
 }
 
 // ## Small samples
@@ -80,6 +100,9 @@ fn short_text(seed: u64) -> Text {
 
 // These take from one to four bytes each.
 const many_letters = "abcdefghijklmnopqrstuvwxyz0123456789 \"\n\0éß€語😀"
+
+// The first and last characters of each size in UTF-8, and those around the surrogates.
+const edge_letters = "\0\u{7f}\u{80}\u{7ff}\u{800}\u{d7ff}\u{e000}\u{ffff}\u{10000}\u{10ffff}"
 
 fn large_mode(edit rng: random.Rng, number: Int, mode_count: Int) -> Mode {
   var alphabet = many_letters.char_list()
@@ -154,7 +177,7 @@ fn long_text(edit rng: random.Rng, modes: [Mode], size: Int) -> Text {
 
 // Some runs are all the first or all the last character, which make the lowest and highest groups.
 fn add_run(edit rng: random.Rng, edit text: List<Char>, mode: Mode, size: Int) {
-  alphabet = mode.alphabet.char_list()
+  alphabet = (if mode.is_utf8 { many_letters + edge_letters } else { mode.alphabet }).char_list()
   if alphabet.is_empty() { return }
   style = rng.below(6)
   for _ in 0..size {

@@ -3,6 +3,7 @@
 import json
 import mixedmodes { Encoded, Scheme, Segment }
 import ./drawn { Scale, draw }
+import ./model
 import ./samples { labels, qr }
 
 test "each kind of segment is explained" {
@@ -40,7 +41,7 @@ test "the bits up to the end of each segment decode to the text up to there" (se
     for segment in encoded.segments {
       expect segment.position == so_far.char_count()
       mode = modes.first_where(declared => declared.name == segment.mode) else panic("no such mode")
-      expect segment.text.char_list().all(character => mode.alphabet.char_list().has(character))
+      expect segment.text.char_list().all(character => model.has(mode, character))
       if segment.entry is :latch { lasting = segment.mode }
       if segment.entry is :current { expect segment.mode == lasting and segment.switch_bits == 0 }
 

@@ -64,6 +64,18 @@ fn next_segment(modes: [Mode], mode: Mode, digits: Str) -> Segment? fails Damage
 // Reads the `count` characters that follow a switch: full groups, and then maybe a short one.
 fn run(mode: Mode, entry: Entry, digits: Str, switch_bits: Int, count: Int) -> Segment
     fails Damage {
+  if mode.is_utf8 {
+    found = utf8_run(digits[switch_bits..], count, is_in_bytes: entry is :counted)
+    return Segment {
+      mode: mode.name,
+      entry,
+      text: found,
+      position: 0,
+      switch_bits,
+      text_bits: 8 * found.size,
+    }
+  }
+
   var text = "", text_bits = 0
   for done in 0..count by mode.group_size {
     size = min(mode.group_size, count - done)
@@ -73,6 +85,33 @@ fn run(mode: Mode, entry: Entry, digits: Str, switch_bits: Int, count: Int) -> S
   }
 
   Segment { mode: mode.name, entry, text, position: 0, switch_bits, text_bits }
+}
+
+// Reads bytes one at a time, until it has `count` of them or `count` whole characters.
+fn utf8_run(digits: Str, count: Int, is_in_bytes: Bool) -> Text fails Damage {
+  var text = "", unfinished = List<u8>()
+  while (if is_in_bytes { text.size + unfinished.size } else { text.char_count() }) < count {
+    unfinished.push(u8(number(digits, 8 * (text.size + unfinished.size), 8)))
+    if not can_be_finished(unfinished) { fail :unknown_word }
+    if unfinished.utf8() is some(character) {
+      text += character
+      unfinished.clear()
+    }
+  }
+
+  if not unfinished.is_empty() { fail :unknown_word }
+  text
+}
+
+// If any bytes can finish a character, then the lowest or the highest continuation bytes can.
+fn can_be_finished(bytes: [u8]) -> Bool {
+  for filler in [0x80, 0xbf] {
+    for size in 0..4 {
+      if concat([bytes, List.filled(size, u8(filler))]).utf8() is not none { return true }
+    }
+  }
+
+  false
 }
 
 // Groups are numbered in the alphabet's order. Full ones only have the words that the codes leave.

@@ -28,7 +28,8 @@ data Move { bits: Int, characters: Int, then: Text }
 fn moves(modes: [Mode], mode: Mode, rest: [Char]) -> List<Move> {
   var found = List<Move>()
   if mode.group_size <= writable(mode, rest) {
-    found.push(Move { bits: mode.width, characters: mode.group_size, then: mode.name })
+    bits = run_bits(mode, count_for(mode, rest[..mode.group_size]))
+    found.push(Move { bits, characters: mode.group_size, then: mode.name })
   }
 
   for switch in mode.switches {
@@ -36,11 +37,14 @@ fn moves(modes: [Mode], mode: Mode, rest: [Char]) -> List<Move> {
     match switch.kind {
       :latch => found.push(Move { bits: mode.width, characters: 0, then: target.name })
       :shift => if writable(target, rest) > 0 {
-        found.push(Move { bits: mode.width + run_bits(target, 1), characters: 1, then: mode.name })
+        bits = mode.width + run_bits(target, count_for(target, rest[..1]))
+        found.push(Move { bits, characters: 1, then: mode.name })
       }
-      :counted(count_width) => for count in 0..min(1 << count_width, writable(target, rest) + 1) {
+      :counted(count_width) => for characters in 0..=writable(target, rest) {
+        count = count_for(target, rest[..characters])
+        if count >= 1 << count_width { break }
         bits = mode.width + count_width + run_bits(target, count)
-        found.push(Move { bits, characters: count, then: mode.name })
+        found.push(Move { bits, characters, then: mode.name })
       }
     }
   }
@@ -52,13 +56,22 @@ pub fn named(modes: [Mode], name: Str) -> Mode {
   modes.first_where(mode => mode.name == name) else panic("no mode is named {name}")
 }
 
-// How many characters from the start are all in the mode's alphabet.
+pub fn has(mode: Mode, character: Char) -> Bool { writable(mode, [character]) == 1 }
+
+// How many characters from the start are all in the mode.
 fn writable(mode: Mode, rest: [Char]) -> Int {
+  if mode.is_utf8 { return rest.size }
   alphabet = mode.alphabet.char_list()
   rest.find_where(character => not alphabet.has(character)) else rest.size
 }
 
+// A UTF-8 mode counts bytes, and the others count characters.
+fn count_for(mode: Mode, run: [Char]) -> Int {
+  if mode.is_utf8 { run.sum(character => character.utf8_size()) } else { run.size }
+}
+
 pub fn run_bits(mode: Mode, count: Int) -> Int {
+  if mode.is_utf8 { return 8 * count }
   short_groups = mode.alphabet.char_count().pow(count % mode.group_size)
   var bits = 0
   while 1 << bits < short_groups { bits += 1 }
