@@ -1,6 +1,6 @@
 // Whatever the modes are, a long text has to be packed, explained and read back promptly.
 
-import mixedmodes { Mode, Scheme, counted, latch, shift }
+import mixedmodes { Mode, Scheme, counted, latch, shift, utf8_mode }
 import random
 
 const text_size = 100_000
@@ -39,6 +39,15 @@ fn draw_modes(edit rng: random.Rng) -> List<Mode> {
   })
 }
 
+// Makes the last mode a UTF-8 mode. A count of 1 bit couldn't carry every character, so the first
+// mode's is widened.
+fn use_utf8(edit modes: List<Mode>) {
+  if modes[0].switches[0].kind == :counted(1) { modes[0].switches[0].kind = :counted(3) }
+  edit last = modes[modes.size - 1]
+  for edit switch in last.switches { switch.code += 245 }
+  last = utf8_mode(last.name, last.switches, end_code: 255)
+}
+
 // It's made of runs, each from some of the letters. One letter alone makes the most ties.
 fn draw_text(edit rng: random.Rng) -> Text {
   var text = ""
@@ -52,9 +61,13 @@ fn draw_text(edit rng: random.Rng) -> Text {
 }
 
 fn main() {
-  for seed in 0..40 {
+  for seed in 0..60 {
     var rng = random.new(u64(seed))
-    (modes, text) = (draw_modes(edit rng), draw_text(edit rng))
+    var modes = draw_modes(edit rng), text = draw_text(edit rng)
+    if seed >= 40 {
+      use_utf8(edit modes)
+      text = text.replace("1", "é").replace("a", "€").replace("b", "😀")
+    }
 
     start = Clock.monotonic()
     scheme = Scheme(modes)

@@ -1,6 +1,6 @@
 // Packs texts that are far longer than a label, and prints how long each takes.
 
-import mixedmodes { Mode, Scheme, counted, latch }
+import mixedmodes { Mode, Scheme, counted, latch, utf8_mode }
 
 data Wrong { what: Text }
 
@@ -28,6 +28,11 @@ fn teleprinter() -> Scheme {
   ])
 }
 
+fn counted_utf8(count_width: Int) -> Scheme {
+  switches = [counted(4, to: "bytes", count_width)]
+  Scheme([Mode { name: "header", width: 4, switches, end_code: 0 }, utf8_mode("bytes")])
+}
+
 fn check(what: Str, scheme: Scheme, text: Str, capacity: Size) {
   start = Clock.monotonic()
   encoded = scheme.encode_to_fit(text, [capacity - 1, capacity, capacity + 1])
@@ -39,4 +44,9 @@ fn main() {
   // The standard gives 7,089 digits as the most that fit in the 23,648 bits of version 40.
   check("the fullest QR code", large_qr(), "7".repeat(7089), 23_648)
   check("a million characters", teleprinter(), "AB12".repeat(250_000), 3 * (1_500_000 - 1))
+
+  // A count of 20 bits holds 262,143 of these, so they take four segments.
+  emoji = "😀".repeat(1_000_000)
+  check("a million emoji, in counts that fill", counted_utf8(20), emoji, 4 * (4 + 20) + 32_000_000)
+  check("a million emoji, in one count", counted_utf8(62), emoji, 4 + 62 + 32_000_000)
 }
