@@ -69,6 +69,8 @@ pub fn Starts.drop_before(edit self, position: Size) {
   claim @earliest == position
   claim identical(@table, old @table) and @ruler.text == old @ruler.text and @costs == old @costs
 
+  if position == @earliest { return }
+
   for number in 0..@lanes.size {
     invariant every i, lane in @lanes {
       lane.stands_for(@table, @ruler.text, i, @costs, if i < number { position } else { @earliest })
@@ -85,6 +87,8 @@ pub fn Starts.cheapest(self) -> Size? {
   claim never panics
   claim if result is some(best) { @earliest <= best < @end }
   claim every position in @earliest..@end { @is_no_worse(result, position) }
+
+  if @earliest == @end { return none }
 
   var best: Size? = none, lowest = 0
   for number, lane in @lanes {

@@ -204,7 +204,7 @@ fn sorted_codes(links: [Link], end_code: Code?, width: FieldWidth) -> List<Code>
   codes
 }
 
-pub fn Table.has(self, character: Char) -> Bool { @is_utf8 or @digits.has(character) }
+pub inline fn Table.has(self, character: Char) -> Bool { @is_utf8 or @digits.has(character) }
 
 // Returns the count for a run of characters. A UTF-8 mode counts their bytes.
 pub fn Table.count(self, run: [Char]) -> Size {
