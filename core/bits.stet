@@ -96,3 +96,10 @@ pub proof fn number_undoes_field(value: Int, width: Int, size: Int) {
 }
 
 pub proof fn field_undoes_number(bits: [Bool]) { claim field(number_of(bits), bits.size) == bits }
+
+pub proof fn first_byte(bytes: [u8]) {
+  require bytes.size > 0
+  claim bits_of(bytes) == field(bytes[0], 8) + bits_of(bytes[1..])
+
+  if bytes.size > 1 { first_byte(bytes[..bytes.size - 1]) }
+}

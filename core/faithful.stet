@@ -1,11 +1,12 @@
 // The proof that the reader makes nothing up: if some bits mean a text, then they're what the
 // writer would write for some path that spells it. Nothing here is compiled.
 
-import ./bits { field, number_of }
+import ./bits { bits_of, field, number_of }
 import ./groups
-import ./reader { could_be_padding, first_piece, link_for, meaning, run_meaning }
+import ./reader { character_meaning, could_be_padding, first_piece, link_for, meaning, run_meaning }
 import ./steps { Step, Walk, is_path, mode_after, position_after, spells }
 import ./tables { Table, is_sound }
+import ./utf8
 import ./writer { path_encoding, run_encoding, step_encoding }
 
 // The message is the bits of some path that spells the text, and then an ending.
@@ -67,15 +68,19 @@ proof fn step_writes_back(tables: [Table], text: [Char], step: Step, message: [B
 
   spec rest = message[table.width..]
   bits.field_undoes_number(message[..table.width])
+  utf8.offsets_measure(text, step.start, step.end)
   if step.link is some(link) {
     match link.kind {
       :latch => {}
+      :shift if tables[link.target].is_utf8 => character_writes_back([], rest, utf8.max_size)
       :shift => run_writes_back(tables[link.target], rest, 1)
       :counted(width) => {
         bits.field_undoes_number(rest[..width])
         run_writes_back(tables[link.target], rest[width..], number_of(rest[..width]))
       }
     }
+  } else if table.is_utf8 {
+    character_writes_back([], message, utf8.max_size)
   } else {
     groups.writes_back(table, number_of(message[..table.width]), table.group_size)
   }
@@ -86,14 +91,31 @@ proof fn run_writes_back(table: Table, message: [Bool], count: Int) {
   decreases count
 
   spec run = run_meaning(table, message, count)
-  claim run.size == count and table.has_all(run)
+  claim table.count_for(run) == count and table.has_all(run)
   claim run_encoding(table, run) == message[..table.run_bits(count)]
 
-  if count > 0 {
+  if count > 0 and table.is_utf8 {
+    spec size = character_meaning([], message, count).utf8_size()
+    character_writes_back([], message, count)
+    run_writes_back(table, message[8 * size..], count - size)
+  } else if count > 0 {
     spec size = min(count, table.group_size)
     spec width = table.group_bits(size)
     bits.field_undoes_number(message[..width])
     groups.writes_back(table, number_of(message[..width]), size)
     run_writes_back(table, message[width..], count - size)
   }
+}
+
+proof fn character_writes_back(before: [u8], message: [Bool], room: Int) {
+  require character_meaning(before, message, room) succeeds
+  decreases message.size
+
+  spec bytes = utf8.bytes_of(character_meaning(before, message, room))
+  claim bits_of(bytes) == bits_of(before) + message[..8 * (bytes.size - before.size)]
+
+  spec longer = before + [u8(number_of(message[..8]))]
+  bits.field_undoes_number(message[..8])
+  prove bits_of(longer) == bits_of(before) + message[..8]
+  if utf8.character_for(longer) is none { character_writes_back(longer, message[8..], room) }
 }

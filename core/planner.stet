@@ -311,6 +311,8 @@ fn Search.trace_back(self, last_mode: Size) -> Path {
     invariant leads_back_to(@tables, @text, steps, position, mode)
     decreases cell(@rows, position, mode)?.cost else 0
 
+    prove step.is_legal(@tables, @text)
+    prove step.bit_count(@tables, @text) > 0
     steps.push(step)
     (position, mode) = (step.start, step.mode)
   }

@@ -185,6 +185,18 @@ fn Input.take_character(edit self, room: Int) -> Char fails Damage {
 
   var bytes = List<u8>()
   loop {
+    invariant utf8.is_unfinished(bytes) and 8 * bytes.size <= old @rest.size
+    invariant @rest == (old @rest)[8 * bytes.size..]
+    invariant if character_meaning(bytes, @rest, room) fails reason {
+      character_meaning([], old @rest, room) fails found and found == reason
+    }
+
+    invariant if character_meaning(bytes, @rest, room) returns character {
+      character_meaning([], old @rest, room) returns found and found == character
+    }
+
+    decreases @rest.size
+
     if bytes.size >= room { fail :unknown_word }
     byte = u8(@take_number(8))
     if not utf8.can_follow(bytes, byte) { fail :unknown_word }

@@ -3,9 +3,10 @@
 
 import ./bits { bits_of, field, number_of }
 import ./groups
-import ./reader { link_for, meaning, run_meaning }
+import ./reader { character_meaning, link_for, meaning, run_meaning }
 import ./steps { Step, is_path, mode_after, path_bits, position_after, spells }
 import ./tables { Link, Table, is_sound }
+import ./utf8
 import ./writer { padding, path_encoding, run_encoding, step_encoding }
 
 // The bytes mean this text if they're cut off anywhere from `bit_count` bits on.
@@ -82,16 +83,29 @@ proof fn step_reads_back(tables: [Table], text: [Char], step: Step, rest: [Bool]
 
   spec table = tables[step.mode]
   spec run = text[step.start..step.end]
+  utf8.offsets_measure(text, step.start, step.end)
   if step.link is some(link) {
-    spec characters = run_encoding(tables[link.target], run)
+    spec target = tables[link.target]
+    spec characters = run_encoding(target, run)
     link_is_found(table, link)
-    run_reads_back(tables[link.target], run, rest)
+    run_reads_back(target, run, rest)
     if link.kind is :counted(width) {
-      field_reads_back(link.code, table.width, field(run.size, width) + characters + rest)
-      field_reads_back(run.size, width, characters + rest)
+      spec count = target.count_for(run)
+      field_reads_back(link.code, table.width, field(count, width) + characters + rest)
+      field_reads_back(count, width, characters + rest)
     } else {
       field_reads_back(link.code, table.width, characters + rest)
+      if link.kind is :shift and target.is_utf8 {
+        prove characters == bits_of(utf8.bytes_of(run[0]))
+        character_reads_back(run[0], 0, rest, utf8.max_size)
+      }
     }
+  } else if table.is_utf8 {
+    spec bytes = utf8.bytes_of(run[0])
+    character_reads_back(run[0], 0, rest, utf8.max_size)
+    bits.first_byte(bytes)
+    field_reads_back(bytes[0], 8, bits_of(bytes[1..]) + rest)
+    prove link_for(table, bytes[0]) is none
   } else {
     groups.reads_back(table, run)
     field_reads_back(groups.number_for(table, run), table.width, rest)
@@ -102,9 +116,12 @@ proof fn step_reads_back(tables: [Table], text: [Char], step: Step, rest: [Bool]
 proof fn run_reads_back(table: Table, run: [Char], rest: [Bool]) {
   require table.has_all(run)
   decreases run.size
-  claim run_meaning(table, run_encoding(table, run) + rest, run.size) == run
+  claim run_meaning(table, run_encoding(table, run) + rest, table.count_for(run)) == run
 
-  if run.size > 0 {
+  if run.size > 0 and table.is_utf8 {
+    character_reads_back(run[0], 0, run_encoding(table, run[1..]) + rest, table.count_for(run))
+    run_reads_back(table, run[1..], rest)
+  } else if run.size > 0 {
     spec size = min(run.size, table.group_size)
     groups.reads_back(table, run[..size])
     field_reads_back(
@@ -113,6 +130,25 @@ proof fn run_reads_back(table: Table, run: [Char], rest: [Bool]) {
       run_encoding(table, run[size..]) + rest,
     )
     run_reads_back(table, run[size..], rest)
+  }
+}
+
+// With some of a character's bytes read, the others finish it.
+proof fn character_reads_back(character: Char, done: Int, rest: [Bool], room: Int) {
+  spec bytes = utf8.bytes_of(character)
+
+  require 0 <= done < bytes.size <= room
+  decreases bytes.size - done
+
+  claim character_meaning(bytes[..done], bits_of(bytes[done..]) + rest, room) == character
+
+  bits.first_byte(bytes[done..])
+  field_reads_back(bytes[done], 8, bits_of(bytes[done + 1..]) + rest)
+  prove bytes[..done] + [bytes[done]] == bytes[..done + 1]
+  prove bytes[..done + 1].is_prefix_of(bytes)
+  if done + 1 < bytes.size {
+    prove utf8.character_for(bytes[..done + 1]) is none
+    character_reads_back(character, done + 1, rest, room)
   }
 }
 

@@ -17,6 +17,15 @@ spec fn Segment.is_step(self, tables: [Table], text: [Char], step: Step) -> Bool
     )
 }
 
+proof fn prefix_is_no_longer(tables: [Table], text: [Char], path: [Step], count: Int) {
+  require 0 <= count <= path.size
+  claim path_encoding(tables, text, path[..count]).size <= path_encoding(tables, text, path).size
+
+  if count < path.size {
+    prefix_is_no_longer(tables, text, path[..path.size - 1], count)
+  }
+}
+
 proof fn add_segment(
   tables: [Table],
   segments: [Segment],

@@ -14,6 +14,7 @@ pub fn can_follow(before: [u8], byte: u8) -> Bool {
   proved require is_unfinished(before)
   claim result == begins_character(before + [byte])
 
+  proof can_be_finished(before + [byte])
   match before {
     [] => byte is 0x00..=0x7f | 0xc2..=0xf4
     // Lower bytes would make overlong forms.
@@ -44,6 +45,8 @@ pub spec fn bytes_of(character: Char) -> [u8] {
 }
 
 pub spec fn size_of(characters: [Char]) -> Int {
+  claim characters.size <= result <= max_size * characters.size
+
   characters.sum(character => character.utf8_size())
 }
 
@@ -72,4 +75,27 @@ pub spec fn character_for(bytes: [u8]) -> Char? {
   }
 
   Char.of(u32(utf8_point(bytes, 0)))
+}
+
+// The bytes, and then as many as they need to be a character, if they can be one.
+spec fn filled(bytes: [u8]) -> [u8] {
+  lead = bytes.first() else return [0]
+  filler: u8 = if lead is 0xe0 | 0xf0 { 0xbf } else { 0x80 }
+  (bytes + [filler, filler, filler])[..max(bytes.size, utf8_width(lead))]
+}
+
+proof fn can_be_finished(bytes: [u8]) {
+  claim if character_for(filled(bytes)) is not none { begins_character(bytes) }
+
+  if character_for(filled(bytes)) is some(character) {
+    prove bytes.is_prefix_of(bytes_of(character))
+  }
+}
+
+pub proof fn offsets_measure(text: [Char], start: Int, end: Int) {
+  require 0 <= start <= end <= text.size
+  decreases end
+  claim offset(text, end) - offset(text, start) == size_of(text[start..end])
+
+  if start < end { offsets_measure(text, start, end - 1) }
 }
