@@ -1,6 +1,7 @@
 // The laws that are about more than one call. The package's users can't import this file.
 
-import ./mixedmodes { Scheme }
+import ./core/modes { reach_utf8 }
+import ./mixedmodes { Mode, Scheme, Unencodable }
 
 // Decoding returns the exact text.
 pub proof fn decoding_undoes_encoding(scheme: Scheme, text: Str) {
@@ -20,5 +21,21 @@ pub proof fn padding_can_be_dropped(scheme: Scheme, text: Str, capacities: [Size
     if encoded.bit_count <= kept <= 8 * encoded.bytes.size {
       scheme.decode_bits(encoded.bytes, kept) == text
     }
+  }
+}
+
+// If the first mode is a UTF-8 mode, or has a latch, a shift or a count of at least 3 bits to one,
+// no text is refused for its characters.
+pub proof fn utf8_takes_any_text(modes: [Mode], text: Str, capacities: [Size]) {
+  claim if Scheme(modes) returns scheme {
+    if scheme.bits_needed(text) fails Unencodable(_) { not reach_utf8(modes) }
+  }
+
+  claim if Scheme(modes) returns scheme {
+    if scheme.encode(text) fails Unencodable(_) { not reach_utf8(modes) }
+  }
+
+  claim if Scheme(modes) returns scheme {
+    if scheme.encode_to_fit(text, capacities) fails Unencodable(_) { not reach_utf8(modes) }
   }
 }

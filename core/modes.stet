@@ -137,3 +137,16 @@ spec fn Mode.latches_to(self, name: Str) -> Bool {
 spec fn Mode.can_pad(self) -> Bool {
   @end_code is not none or any switch in @switches { switch.kind is :latch }
 }
+
+// The first mode is a UTF-8 mode, or has a switch to one that any character fits through.
+pub spec fn reach_utf8(modes: [Mode]) -> Bool {
+  first = modes.first() else return false
+  first.is_utf8 or any switch in first.switches {
+    fits_any_character(switch.kind)
+      and any mode in modes { mode.is_utf8 and mode.name == switch.to }
+  }
+}
+
+pub spec fn fits_any_character(kind: SwitchKind) -> Bool {
+  if kind is :counted(width) { width >= 3 } else { true }
+}

@@ -12,7 +12,7 @@ import ./steps {
   Step, Walk, allows, covers, is_path, longest_run, mode_after, path_bits, paths_stop_at,
   position_after, spells,
 }
-import ./tables { Link, Table, is_sound }
+import ./tables { Link, Table, is_sound, take_any_text }
 
 pub data Path { steps: List<Step>, cost: Size }
 
@@ -45,6 +45,8 @@ pub fn cheapest_path(tables: [Table], text: [Char]) -> Path fails Stuck {
     stuck.position < text.size and paths_stop_at(tables, text, stuck.position)
   }
 
+  claim if take_any_text(tables) { succeeds }
+
   ruler = Ruler(text)
   var search = Search { tables, text, ruler, rows: [] }
   search.fill_rows()
@@ -52,6 +54,7 @@ pub fn cheapest_path(tables: [Table], text: [Char]) -> Path fails Stuck {
   mode = cheapest_mode(search.rows[text.size]) else {
     position = search.last_reached()
     proof paths_stop_at_last_reached(tables, text, search.rows, position)
+    proof any_text_has_a_path(tables, text, search.rows)
     fail Stuck { position }
   }
 

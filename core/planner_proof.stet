@@ -275,3 +275,41 @@ spec fn leads_back_to(
       steps[i].end == steps[i - 1].start and steps[i].next_mode() == steps[i - 1].mode
     }
 }
+
+proof fn any_text_has_a_path(tables: [Table], text: [Char], rows: [Row]) {
+  require is_filled(tables, text, rows), rows.size == text.size + 1, text.size <= 1 << 56
+  claim if take_any_text(tables) { is_reached(rows[text.size]) }
+
+  if take_any_text(tables) and tables[0].is_utf8 {
+    goes_on(tables, text, rows, 0, none, text.size)
+  } else if take_any_text(tables)
+      and tables[0].links.first_where(link => link.takes_any_character(tables)) is some(link) {
+    if link.kind is :latch {
+      prove Step { mode: 0, link, start: 0, end: 0 }.is_legal(tables, text)
+      goes_on(tables, text, rows, link.target, none, text.size)
+    } else {
+      goes_on(tables, text, rows, 0, link, text.size)
+    }
+  }
+}
+
+// A mode that can write any one character, itself or after this link, gets to every position.
+proof fn goes_on(tables: [Table], text: [Char], rows: [Row], mode: Size, link: Link?, end: Size) {
+  require is_filled(tables, text, rows), rows.size == text.size + 1, end <= text.size
+  require mode < tables.size, cell(rows, 0, mode) is not none
+  require if link is some(switch) {
+    tables[mode].links.has(switch)
+      and switch.kind is not :latch
+      and switch.takes_any_character(tables)
+  } else {
+    tables[mode].is_utf8
+  }
+
+  decreases end
+  claim cell(rows, end, mode) is not none
+
+  if end > 0 {
+    goes_on(tables, text, rows, mode, link, end - 1)
+    prove Step { mode, link, start: end - 1, end }.is_legal(tables, text)
+  }
+}

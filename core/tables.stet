@@ -2,8 +2,8 @@
 
 import ./bits { Width }
 import ./modes {
-  Code, FieldWidth, GroupSize, Mode, ModeProblem, SchemeError, SwitchKind, have_fault,
-  is_used_by_utf8,
+  Code, FieldWidth, GroupSize, Mode, ModeProblem, SchemeError, SwitchKind, fits_any_character,
+  have_fault, is_used_by_utf8, reach_utf8,
 }
 import ./utf8
 
@@ -44,6 +44,7 @@ pub type Table {
 // Returns a table for each mode, in the same order. A message starts in the first.
 pub fn compile(modes: [Mode]) -> List<Table> fails SchemeError {
   claim if succeeds { is_sound(result) and stand_for(result, modes) }
+  claim if succeeds and reach_utf8(modes) { take_any_text(result) }
   claim if fails fault { have_fault(modes, fault) }
   claim if succeeds {
     every fault: SchemeError { not have_fault(modes, fault) }
@@ -259,6 +260,16 @@ spec fn Table.latches_can_pad(self, tables: [Table]) -> Bool {
 
 pub spec fn Table.can_pad(self) -> Bool {
   @end_code is not none or any link in @links { link.kind is :latch }
+}
+
+// Every character can be written from the first mode, in UTF-8.
+pub spec fn take_any_text(tables: [Table]) -> Bool {
+  first = tables.first() else return false
+  first.is_utf8 or any link in first.links { link.takes_any_character(tables) }
+}
+
+pub spec fn Link.takes_any_character(self, tables: [Table]) -> Bool {
+  fits_any_character(@kind) and @target < tables.size and tables[@target].is_utf8
 }
 
 // The tables say just what the user declared.

@@ -1,6 +1,6 @@
 // Writing in UTF-8 modes, and weighing them against the others.
 
-import mixedmodes { Scheme, Segment, Unencodable }
+import mixedmodes { Mode, Scheme, Segment, Unencodable, counted, latch, shift, utf8_mode }
 import ./samples { counted_utf8, from_hex, latched_utf8, lone_utf8 }
 
 test "a count before a UTF-8 mode counts bytes, and positions count characters" {
@@ -70,6 +70,25 @@ test "a character with more bytes than a count allows has no path" {
   expect encoded.bit_count == 44 and encoded.bytes == from_hex("4B 0E A5 2C 3A 90")
   expect scheme.encode("é😀") fails problem
     and problem == Unencodable { character: '😀', position: 1, offset: 2, reason: :no_path }
+}
+
+test "a latch, a shift or a count of 3 bits to a UTF-8 mode takes any text" (drawn: Text) {
+  switch =
+    each(latch(1, to: "bytes"), shift(1, to: "bytes"), counted(1, to: "bytes", count_width: 3))
+  scheme = Scheme([
+    Mode {
+      name: "pairs",
+      width: 3,
+      alphabet: "ab",
+      group_size: 2,
+      switches: [switch],
+      end_code: 0,
+    },
+    utf8_mode("bytes", end_code: 255),
+  ])
+
+  text = each(drawn, "aba", "Price 5 €", "Łódź", "O’Brien", "😀😀")
+  expect scheme.decode(scheme.encode(text).bytes) == text
 }
 
 test "a lone UTF-8 mode writes a text's own bytes" (drawn: Text) {
