@@ -62,7 +62,7 @@ so "aa" comes before "ab", and that before "ba".
 |-|-|
 | `latch(code, to)` | Words of the other mode, until the next latch |
 | `shift(code, to)` | One character of the other mode, and then this mode again |
-| `counted(code, to, count_width)` | A count, that many characters of the other mode, and then this mode again |
+| `counted(code, to, count_width)` | A count, that many characters of the other mode (or bytes, if it's UTF-8), and then this mode again |
 | `end_code` | Only padding |
 
 After a shift or a count, a group can be short, and then takes the fewest bits that hold it. So the
@@ -74,6 +74,57 @@ Padding is latches until a mode has an end code, and then that code and zeros, c
 container's last byte ends. Of a mode's latches, it takes the one that's declared first. It needs no
 room of its own, so a text of 40 bits fits in 40. For that, the first mode and each mode that a
 latch leads to must have an end code or a latch.
+
+## UTF-8 modes
+`utf8_mode(name, switches, end_code)` declares a mode that holds every character. If the first mode
+is one, or has a latch, a shift or a count of at least 3 bits to one, then no text is refused for
+its characters. A character that another mode also has goes wherever the whole text comes out
+shortest.
+
+```stet
+import acme/mixedmodes { Mode, Scheme, latch, shift, utf8_mode }
+
+fn main() {
+  scheme = Scheme([
+    Mode {
+      name: "upper",
+      width: 5,
+      alphabet: "ABCDEFGHIJKLMNOPQRSTUVWXYZ ",
+      switches: [latch(28, to: "bytes"), shift(29, to: "bytes"), shift(30, to: "signs")],
+      end_code: 31,
+    },
+    utf8_mode("bytes", switches: [latch(254, to: "upper")], end_code: 255),
+    Mode { name: "signs", width: 2, alphabet: "-/#€" },
+  ])
+
+  Console.print(scheme.encode("ЖУК BOX 😀 €").explain())
+}
+```
+```text
+at  mode   entry    switch bits  text bits  text
+ 0  bytes  latch              5         48  "ЖУК"
+ 3  upper  latch              8         25  " BOX "
+ 8  bytes  shift              5         32  "😀"
+ 9  upper  current            0          5  " "
+10  signs  shift              5          2  "€"
+135 bits + 1 of padding = 136
+```
+
+Its words are 8 bits wide, and each of a character's one to four bytes is the word of that value.
+Its codes can only be the words that UTF-8 never uses: 192, 193, and 245 to 255. It's a `Mode` with
+`is_utf8` set, and is refused if it's given an alphabet, another width or a larger group size. The
+other rules for modes apply, padding included.
+
+A character's bytes always stay together:
+- As the first mode, or after a latch, it writes whole characters until its next code.
+- A shift to it carries one whole character, however many bytes that is.
+- A count before it counts bytes, as in a QR code. So a count of 8 bits carries 127 "é" at most, and
+  a count of 2 bits can't carry an emoji.
+
+Bytes are read one at a time, and the first fault decides. A byte that can't come next in valid
+UTF-8 is an `:unknown_word`, and so is a count that runs out inside a character. Bits that stop
+inside a character are `:truncated`. The position is that of the character's first byte or, after a
+shift or a count, that of the switch. No character is replaced or dropped.
 
 ## Calls
 | Call | What it returns | It fails with |
@@ -102,14 +153,14 @@ that's the switch. There's no checksum, so damaged bits may decode to another te
 
 Encoding takes time and memory in proportion to the text's length, however wide the counts are, and
 more of both for more modes. The 7,089 digits of the largest QR code take about 5 ms, and a million
-characters in two modes about 0.4 s and 250 MB.
+characters in two modes about 0.4 s and 260 MB.
 
 ## What's proved
-For all modes, texts and bytes:
+For all modes, texts and bytes, with or without UTF-8 modes:
 - `Scheme` refuses modes just if they have one of the faults that a `SchemeError` can name, and the
   fault that it names is real.
 - No sequence of the declared groups, latches, shifts and counted segments writes the text in fewer
-  bits than `bit_count`.
+  bits than `bit_count`, while keeping each character whole.
 - Decoding what was encoded gives the exact text, from any container, with all, some or none of the
   padding.
 - A text is `Unencodable` only if no sequence of the modes writes it. If some character is in no
@@ -126,13 +177,19 @@ For all modes, texts and bytes:
 - `Scheme`, encoding and decoding always end. `Scheme` and decoding never panic, and nor does
   encoding, apart from one check at run time: that no path it tries has more than 2^56 bits.
 
+And of UTF-8 modes:
+- If the first mode is one, or has a latch, a shift or a count of at least 3 bits to one, no text is
+  `Unencodable`. With one declared anywhere, no character is `:uncovered`.
+- A character is written as its bytes in UTF-8, as Stet's standard library defines it. The
+  decoder lets a byte begin or continue a character just if some character's UTF-8 begins that way.
+
 ## Where the proofs stop
 - They don't cover running out of memory, or how long a call takes.
-- They take the bit layout from spec functions in core/, which say what a group, a switch and the
-  padding are. If those were changed along with the writer and the reader, the proofs could still
-  pass. That the layout is the one described above is only tested.
+- They take the bit layout from spec functions in core/, which say what a group, a switch, a count
+  and the padding are, and which fault comes first. If those were changed along with the writer and
+  the reader, the proofs could still pass. That the layout is the one described above is only tested.
 - They begin at the `Mode` records and end at the returned values, so they don't cover `latch`,
-  `shift` and `counted`, or anything that's printed.
+  `shift`, `counted` and `utf8_mode`, or anything that's printed.
 
 ## What's only tested
 - That the layout is the one described above. A second reader, written from this page, has to find
@@ -141,8 +198,10 @@ For all modes, texts and bytes:
   same.
 - That `explain` prints the segments and their totals, and the wording of each failure.
 - That `encode` and `encode_to_fit` choose the same segments for a text.
-- That long texts are prompt: 100,000 characters in each of 40 drawn sets of modes.
+- That long texts are prompt: 100,000 characters in each of 60 drawn sets of modes, of which 20
+  have a UTF-8 mode.
 
 The bit counts and the accepted modes are also compared with slow models, and the bit counts with
 every string of up to 10 bits that the decoder accepts. Drawn modes have words, groups and counts up
-to the limit of 62, and drawn texts have up to several hundred characters.
+to the limit of 62, and drawn texts have up to several hundred characters. Half of the drawn
+sets have UTF-8 modes.
