@@ -116,6 +116,5 @@ proof fn character_writes_back(before: [u8], message: [Bool], room: Int) {
 
   spec longer = before + [u8(number_of(message[..8]))]
   bits.field_undoes_number(message[..8])
-  prove bits_of(longer) == bits_of(before) + message[..8]
   if utf8.character_for(longer) is none { character_writes_back(longer, message[8..], room) }
 }

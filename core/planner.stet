@@ -121,12 +121,7 @@ fn Search.advance(self, edit covered: List<Size>, edit starts: [List<Starts>]) {
     if @tables[mode].has(character) { covered[mode] + 1 } else { 0 }
   })
 
-  for mode in 0..@tables.size {
-    invariant every later in mode..starts.size { identical(starts[later], (old starts)[later]) }
-    invariant every done in 0..mode { tracks_links(@tables, @text, @rows, starts[done], done) }
-
-    @advance_starts(edit starts[mode], mode, covered)
-  }
+  for mode in 0..@tables.size { @advance_starts(edit starts[mode], mode, covered) }
 }
 
 fn Search.advance_starts(self, edit starts: [Starts], mode: Size, covered: [Size]) {

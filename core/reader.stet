@@ -185,8 +185,8 @@ fn Input.take_character(edit self, room: Int) -> Char fails Damage {
 
   var bytes = List<u8>()
   loop {
-    invariant utf8.is_unfinished(bytes) and 8 * bytes.size <= old @rest.size
-    invariant @rest == (old @rest)[8 * bytes.size..]
+    // The bytes so far begin a character, and reading on from them ends as reading it all does.
+    invariant utf8.is_unfinished(bytes)
     invariant if character_meaning(bytes, @rest, room) fails reason {
       character_meaning([], old @rest, room) fails found and found == reason
     }

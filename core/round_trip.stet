@@ -144,12 +144,7 @@ proof fn character_reads_back(character: Char, done: Int, rest: [Bool], room: In
 
   bits.first_byte(bytes[done..])
   field_reads_back(bytes[done], 8, bits_of(bytes[done + 1..]) + rest)
-  prove bytes[..done] + [bytes[done]] == bytes[..done + 1]
-  prove bytes[..done + 1].is_prefix_of(bytes)
-  if done + 1 < bytes.size {
-    prove utf8.character_for(bytes[..done + 1]) is none
-    character_reads_back(character, done + 1, rest, room)
-  }
+  if done + 1 < bytes.size { character_reads_back(character, done + 1, rest, room) }
 }
 
 proof fn field_reads_back(value: Int, width: Int, rest: [Bool]) {

@@ -52,7 +52,6 @@ pub fn of_path(tables: [Table], text: [Char], path: [Step]) -> List<Segment> {
     spec before = segments
     segment = of_step(tables, text, step)
     proof prefix_is_no_longer(tables, text, path, i + 1)
-    prove message.size + segment.text_bits <= 1 << 56
     if step.link is none and edit segments.last() is some(last) and is_lasting(last.entry) {
       last.text.add(segment.text)
       last.text_bits += segment.text_bits

@@ -82,13 +82,7 @@ proof fn add_group(
     prove last.is_run(tables[step.mode], run, message[start..][last.switch_bits..])
     runs_join(tables[step.mode], run, more)
     prove joined.is_run(tables[step.mode], run + more, longer[start..][last.switch_bits..])
-    prove longer[start..][..last.switch_bits] == message[start..][..last.switch_bits]
   }
-
-  prove text[..step.end][last.position..] == run + more
-  prove text[..step.start][last.position..] == run
-  prove longer[..start] == message[..start]
-  prove text[..step.end][..last.position] == text[..step.start][..last.position]
 }
 
 proof fn runs_join(table: Table, run: [Char], more: [Char]) {

@@ -86,10 +86,6 @@ spec fn filled(bytes: [u8]) -> [u8] {
 
 proof fn can_be_finished(bytes: [u8]) {
   claim if character_for(filled(bytes)) is not none { begins_character(bytes) }
-
-  if character_for(filled(bytes)) is some(character) {
-    prove bytes.is_prefix_of(bytes_of(character))
-  }
 }
 
 pub proof fn offsets_measure(text: [Char], start: Int, end: Int) {
