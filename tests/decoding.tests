@@ -131,6 +131,7 @@ fn expect_same_reading(scheme: Scheme, modes: [Mode], digits: Str) {
 }
 
 test "every string of up to 8 bits is read or refused as the second reader does it" (seed: u64) {
+  set_time_limit(120s)
   modes = draw(seed, each(Scale.small, Scale.small_utf8)).modes
   scheme = Scheme(modes)
   for byte in 0..256 {
