@@ -1,10 +1,19 @@
 # Notes
 
 ## Open questions about the spec
-None.
+1. Is it right that a filler waits for the end code? In each of the ticket's cases, the end code
+   finishes in the byte in which the text's bits end, but it needn't. Reading isn't told the filler,
+   so one that began in the next byte could be read as characters, against rules 2 and 3. In scheme
+   U, "ABC" in 40 bits with the filler DE AD BE EF would be 00 45 DE AD BE, which is refused as
+   damaged, and "ABCDEFGH" in 48 with the filler 07 would gain an "A". So a byte is only spare once
+   the end code is complete, as in a QR code, and that "ABC" is 00 45 F0 DE AD. That goes for every
+   filler, even one like FF that would have finished this end code itself.
+2. Should a filler be refused if the padding never comes to an end code? Such padding is latches to
+   the end of the container, and any other byte there could be read as characters. For now the
+   container has no spare bytes, so the filler is accepted and none of it is written.
 
 ## Rules that must always hold
-These hold with UTF-8 modes too.
+These hold with UTF-8 modes too, and with any filler.
 
 1. No other sequence of my modes encodes my text in fewer bits, while keeping each character whole.
 2. Decoding gives me back exactly the text that I encoded.
@@ -20,6 +29,9 @@ These hold with UTF-8 modes too.
     no text is ever refused for its characters.
 11. Modes with alphabets give the same bits, segments and refusals as they did before there were
     UTF-8 modes, and as quickly.
+12. A filler never changes the bit count, the segments or the container that I get for a text.
+13. With no filler, or an empty one, I get the same bytes as before there were fillers, and as
+    quickly.
 
 ## Other rules
 - Padding comes from the modes. A scheme is refused if its first mode, or one that any latch leads
@@ -43,6 +55,13 @@ These hold with UTF-8 modes too.
 - Asking `decode_bits` for more bits than there are is refused as `:truncated` at the end of the
   bytes, even if there's an end code or another fault before that.
 - `explain` gives a segment's text as a JSON string, with escapes for whatever isn't safe to print.
+
+### Fillers
+- The spare bytes are the container's whole bytes after the one in which the padding's end code
+  finishes. They take the filler's bytes in order, from its first, repeated and cut off as needed.
+- Every other byte is as it is with no filler: the text, the padding's latches and end code, the
+  zeros that finish the end code's byte, and a last byte that's only partly in the container.
+- A filler may have any length and any bytes, and needs no room. The explanation counts it as padding.
 
 ### UTF-8 modes
 - A UTF-8 mode holds every character, so with one declared, none is `:uncovered`. Each of a
