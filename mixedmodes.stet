@@ -132,7 +132,7 @@ pub fn Scheme.encode(self, text: Str) -> Encoded fails Unencodable {
 
   characters = text.char_list()
   path = @cheapest_path(characters)
-  @fill(characters, path, path.cost.round_up(8))
+  @fill(characters, path, path.cost.round_up(8), filler: [])
 }
 
 // The text takes more bits than any of the containers has.
@@ -145,8 +145,9 @@ TooLong is Shown {
 }
 
 // Writes a text in the fewest bits, and pads those to fill the smallest container that holds them.
-// The capacities are in bits, and can be in any order.
-pub fn Scheme.encode_to_fit(self, text: Str, capacities: [Size]) -> Encoded
+// The capacities are in bits, and can be in any order. The filler is repeated over the container's
+// whole bytes after the padding's end code, which are otherwise zeros.
+pub fn Scheme.encode_to_fit(self, text: Str, capacities: [Size], filler: [u8] = []) -> Encoded
     fails Unencodable | TooLong {
   claim never panics except [planner.too_many_bits]
   claim terminates
@@ -176,10 +177,10 @@ pub fn Scheme.encode_to_fit(self, text: Str, capacities: [Size]) -> Encoded
   path = @cheapest_path(characters)
   capacity = capacities.filter(size => size >= path.cost).min()
     else fail TooLong { bits_needed: path.cost }
-  @fill(characters, path, capacity)
+  @fill(characters, path, capacity, filler)
 }
 
-fn Scheme.fill(self, text: [Char], path: Path, capacity: Size) -> Encoded {
+fn Scheme.fill(self, text: [Char], path: Path, capacity: Size, filler: [u8]) -> Encoded {
   proved require path.cost <= capacity
   proved require spells(@tables, text, path.steps),
     path.cost == path_bits(@tables, text, path.steps)
@@ -190,7 +191,7 @@ fn Scheme.fill(self, text: [Char], path: Path, capacity: Size) -> Encoded {
   claim result.bytes.size == capacity.ceil_div(8)
 
   proof round_trip.path_reads_back(@tables, text, path.steps, [], [])
-  bytes = writer.write(@tables, text, path.steps, capacity.ceil_div(8))
+  bytes = writer.write(@tables, text, path.steps, capacity, filler)
   proof round_trip.reads_back(@tables, text, path.steps, bytes)
   described = segments.of_path(@tables, text, path.steps)
   spec last_mode = steps.mode_after(path.steps, path.steps.size)

@@ -6,14 +6,21 @@ import ./steps { Step, is_path, mode_after }
 import ./tables { Table, is_sound }
 import ./utf8
 
-// Returns exactly `byte_count` bytes, which have to have room for the path.
-pub fn write(tables: [Table], text: [Char], path: [Step], byte_count: Size) -> List<u8> {
+// Returns the bytes of a container of `capacity` bits, which has to have room for the path.
+pub fn write(
+  tables: [Table],
+  text: [Char],
+  path: [Step],
+  capacity: Size,
+  filler: [u8],
+) -> List<u8> {
   spec unpadded = path_encoding(tables, text, path)
   spec last_mode = mode_after(path, path.size)
-  proved require is_sound(tables), is_path(tables, text, path), unpadded.size <= 8 * byte_count
+  proved require is_sound(tables), is_path(tables, text, path), unpadded.size <= capacity
   proved require 0 <= last_mode < tables.size and tables[last_mode].can_pad()
   claim never panics
-  claim bits_of(result) == unpadded + padding(tables, last_mode, 8 * byte_count - unpadded.size)
+  claim bits_of(result)
+    == unpadded + padding(tables, last_mode, 8 * capacity.ceil_div(8) - unpadded.size)
 
   var out = List<Bool>(), mode: Size = 0
   for i, step in path {
@@ -23,8 +30,13 @@ pub fn write(tables: [Table], text: [Char], path: [Step], byte_count: Size) -> L
     mode = step.next_mode()
   }
 
-  pad(edit out, tables, mode, 8 * byte_count)
-  bits.to_bytes(out)
+  zeros_start = pad(edit out, tables, mode, capacity.round_up(8))
+  var bytes = bits.to_bytes(out)
+
+  // The reader isn't told the filler, so it can only go in bytes that are wholly after the end
+  // code.
+  put_filler(edit bytes, zeros_start.ceil_div(8), capacity / 8, filler)
+  bytes
 }
 
 fn put_step(edit out: List<Bool>, tables: [Table], text: [Char], step: Step) {
@@ -71,13 +83,14 @@ fn put_group(edit out: List<Bool>, table: Table, group: [Char]) {
 
 // Padding is latches until a mode has an end code, then that code, and then zeros. None of those is
 // a character, and nor is part of one, so it can be cut off anywhere and needs no room of its own.
-fn pad(edit out: List<Bool>, tables: [Table], last_mode: Size, size: Int) {
+// Returns where the zeros start, which is `size` if it's cut off before them.
+fn pad(edit out: List<Bool>, tables: [Table], last_mode: Size, size: Int) -> Int {
   require out.size <= size
   proved require is_sound(tables), last_mode < tables.size, tables[last_mode].can_pad()
   claim never panics
   claim out == old out + padding(tables, last_mode, size - old out.size)
 
-  var mode = last_mode
+  var mode = last_mode, zeros_start = size
   while out.size < size {
     invariant (out + padding(tables, mode, size - out.size))[..size]
       == old out + padding(tables, last_mode, size - old out.size)
@@ -86,6 +99,7 @@ fn pad(edit out: List<Bool>, tables: [Table], last_mode: Size, size: Int) {
     table = tables[mode]
     if table.end_code is some(code) {
       bits.put(edit out, code, table.width)
+      zeros_start = min(out.size, size)
       out.grow_to(size, false)
       break
     }
@@ -96,6 +110,13 @@ fn pad(edit out: List<Bool>, tables: [Table], last_mode: Size, size: Int) {
   }
 
   out.truncate(size)
+  zeros_start
+}
+
+// Repeats the filler over the bytes in start..end, if there are any.
+fn put_filler(edit bytes: [u8], start: Int, end: Int, filler: [u8]) {
+  if filler.is_empty() { return }
+  for i in start..end { bytes[i] = filler[(i - start) % filler.size] }
 }
 
 // ## What the claims are written in
