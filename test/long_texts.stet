@@ -1,4 +1,5 @@
-// Packs texts that are far longer than a label, and prints how long each takes.
+// Packs texts and fills containers that are far longer than a label, and prints how long each
+// takes.
 
 import mixedmodes { Mode, Scheme, counted, latch, utf8_mode }
 
@@ -40,6 +41,19 @@ fn check(what: Str, scheme: Scheme, text: Str, capacity: Size) {
   Console.print("{what}: {Clock.monotonic() - start}")
 }
 
+// "hi" and the end code take four bytes, so all the others are spare.
+fn check_filler(what: Str, filler: [u8], byte_count: Size) {
+  start = Clock.monotonic()
+  scheme = counted_utf8(8)
+  bytes = scheme.encode_to_fit("hi", [8 * byte_count], filler).bytes
+  is_filled = bytes[4..].chunks(filler.size).all(chunk => filler.starts_with(chunk))
+  if bytes.size != byte_count or not is_filled or scheme.decode(bytes) != "hi" {
+    fail Wrong { what }
+  }
+
+  Console.print("{what}: {Clock.monotonic() - start}")
+}
+
 fn main() {
   // The standard gives 7,089 digits as the most that fit in the 23,648 bits of version 40.
   check("the fullest QR code", large_qr(), "7".repeat(7089), 23_648)
@@ -49,4 +63,11 @@ fn main() {
   emoji = "😀".repeat(1_000_000)
   check("a million emoji, in counts that fill", counted_utf8(20), emoji, 4 * (4 + 20) + 32_000_000)
   check("a million emoji, in one count", counted_utf8(62), emoji, 4 + 62 + 32_000_000)
+
+  check_filler("ten million bytes of a short filler", [0xec, 0x11], 10_000_000)
+  check_filler(
+    "ten million bytes of a long filler",
+    List.filled_by(3_000_001, i => u8(i % 251)),
+    10_000_000,
+  )
 }

@@ -1,6 +1,9 @@
 // Filling a container's spare bytes.
 
-import mixedmodes { Mode, Scheme, TooLong, latch, utf8_mode }
+import mixedmodes { Encoded, Mode, Scheme, TooLong, latch, utf8_mode }
+import ./drawn { Scale, draw }
+import ./layout { digits_of }
+import ./model
 import ./samples { from_hex, labels, lone_utf8, qr }
 
 // A QR code's modes, with its bytes in UTF-8.
@@ -96,4 +99,35 @@ test "padding that's latches all the way leaves no byte spare" {
   ])
 
   expect filled(scheme, "b", 32, "EC 11") == "75 AD 6B 5A"
+}
+
+test "a filler changes just the bytes that the model does" (
+  seed: u64,
+  spare: u8,
+  filler: List<u8>,
+) {
+  sample = draw(seed, each(Scale.all))
+  scheme = Scheme(sample.modes)
+  for text in sample.texts {
+    needed = scheme.bits_needed(text) catch _ { continue }
+    capacity = needed + spare
+    plain = scheme.encode_to_fit(text, [capacity + 8, capacity])
+    last_mode = layout.read(sample.modes, digits_of(plain.bytes)[..needed]).mode
+    bytes = model.with_filler(sample.modes, last_mode, plain.bytes, needed, capacity, filler)
+    expect scheme.encode_to_fit(text, [capacity + 8, capacity], filler)
+      == Encoded { ..plain, bytes }
+  }
+}
+
+test "a filler only replaces zeros, and is never read" (seed: u64, spare: u8, filler: List<u8>) {
+  sample = draw(seed, each(Scale.all))
+  scheme = Scheme(sample.modes)
+  for text in sample.texts {
+    needed = scheme.bits_needed(text) catch _ { continue }
+    plain = scheme.encode_to_fit(text, [needed + spare]).bytes
+    bytes = scheme.encode_to_fit(text, [needed + spare], filler).bytes
+    for i, byte in plain { expect bytes[i] == byte or byte == 0 }
+    expect layout.read(sample.modes, digits_of(bytes)).text == text
+    for size in needed..=8 * bytes.size { expect scheme.decode_bits(bytes, size) == text }
+  }
 }

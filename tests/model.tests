@@ -77,3 +77,36 @@ pub fn run_bits(mode: Mode, count: Int) -> Int {
   while 1 << bits < short_groups { bits += 1 }
   count / mode.group_size * mode.width + bits
 }
+
+// Returns what a container's bytes become with a filler, given what they are with none. Its text
+// takes `bit_count` bits, and leaves the message in `last_mode`.
+pub fn with_filler(
+  modes: [Mode],
+  last_mode: Mode,
+  plain: [u8],
+  bit_count: Int,
+  capacity: Int,
+  filler: [u8],
+) -> List<u8> {
+  // The bits are in use up to the last of the end code, if the padding gets that far.
+  var used = bit_count + last_mode.width, mode = last_mode
+  while mode.end_code is none and used < capacity {
+    latch = mode.switches.first_where(switch => switch.kind is :latch) else panic("it can't pad")
+    mode = named(modes, latch.to)
+    used += mode.width
+  }
+
+  var bytes = List<u8>(), left = filler
+  for i, byte in plain {
+    if left.is_empty() { left = filler }
+    is_spare = used <= 8 * i and 8 * i + 8 <= capacity
+    if is_spare and left.first() is some(next) {
+      bytes.push(next)
+      left = left[1..]
+    } else {
+      bytes.push(byte)
+    }
+  }
+
+  bytes
+}
