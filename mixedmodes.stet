@@ -122,7 +122,7 @@ pub fn Scheme.encode(self, text: Str) -> Encoded fails Unencodable {
   claim terminates
   claim if succeeds { @holds_text(result, text) }
   claim if succeeds {
-    @is_explained(result, text.char_list()) and result.adds_up(text.char_list())
+    @is_explained(result, text.char_list(), filler: []) and result.adds_up(text.char_list())
   }
 
   claim if succeeds { @is_fewest(text.char_list(), result.bit_count) }
@@ -153,7 +153,7 @@ pub fn Scheme.encode_to_fit(self, text: Str, capacities: [Size], filler: [u8] = 
   claim terminates
   claim if succeeds { @holds_text(result, text) }
   claim if succeeds {
-    @is_explained(result, text.char_list()) and result.adds_up(text.char_list())
+    @is_explained(result, text.char_list(), filler) and result.adds_up(text.char_list())
   }
 
   claim if succeeds { @is_fewest(text.char_list(), result.bit_count) }
@@ -186,13 +186,13 @@ fn Scheme.fill(self, text: [Char], path: Path, capacity: Size, filler: [u8]) -> 
     path.cost == path_bits(@tables, text, path.steps)
   claim never panics
   claim round_trip.holds_text(@tables, result.bytes, result.bit_count, text)
-  claim @is_explained(result, text) and result.adds_up(text)
+  claim @is_explained(result, text, filler) and result.adds_up(text)
   claim result.bit_count == path.cost and result.capacity == capacity
   claim result.bytes.size == capacity.ceil_div(8)
 
   proof round_trip.path_reads_back(@tables, text, path.steps, [], [])
   bytes = writer.write(@tables, text, path.steps, capacity, filler)
-  proof round_trip.reads_back(@tables, text, path.steps, bytes)
+  proof round_trip.reads_back(@tables, text, path.steps, capacity, filler, bytes)
   described = segments.of_path(@tables, text, path.steps)
   spec last_mode = steps.mode_after(path.steps, path.steps.size)
   proof segments.add_up(@tables, described, text, bits.bits_of(bytes)[..path.cost], last_mode)
@@ -309,13 +309,14 @@ spec fn Scheme.holds_text(self, encoded: Encoded, text: Str) -> Bool {
     }
 }
 
-// The bytes are the bits that the segments describe, and then the padding for the last mode.
-spec fn Scheme.is_explained(self, encoded: Encoded, text: [Char]) -> Bool {
+// The bytes are the bits that the segments describe, and then the padding for the last mode, with
+// the filler in its spare bytes.
+spec fn Scheme.is_explained(self, encoded: Encoded, text: [Char], filler: [u8]) -> Bool {
   message = bits.bits_of(encoded.bytes)
   0 <= encoded.bit_count <= message.size and any mode in 0..@tables.size {
     segments.account_for(@tables, encoded.segments, text, message[..encoded.bit_count], mode)
       and message[encoded.bit_count..]
-        == writer.padding(@tables, mode, message.size - encoded.bit_count)
+        == writer.filled_padding(@tables, mode, encoded.bit_count, encoded.capacity, filler)
   }
 }
 

@@ -8,16 +8,22 @@ pub proof fn decoding_undoes_encoding(scheme: Scheme, text: Str) {
   claim if scheme.encode(text) returns encoded { scheme.decode(encoded.bytes) == text }
 }
 
-// It does so from any container, so the padding is never read as characters.
-pub proof fn decoding_undoes_fitting(scheme: Scheme, text: Str, capacities: [Size]) {
-  claim if scheme.encode_to_fit(text, capacities) returns encoded {
+// It does so from any container and with any filler, so the padding is never read as characters.
+pub proof fn decoding_undoes_fitting(scheme: Scheme, text: Str, capacities: [Size], filler: [u8]) {
+  claim if scheme.encode_to_fit(text, capacities, filler) returns encoded {
     scheme.decode(encoded.bytes) == text
   }
 }
 
 // It doesn't matter how much of the padding is kept.
-pub proof fn padding_can_be_dropped(scheme: Scheme, text: Str, capacities: [Size], kept: Size) {
-  claim if scheme.encode_to_fit(text, capacities) returns encoded {
+pub proof fn padding_can_be_dropped(
+  scheme: Scheme,
+  text: Str,
+  capacities: [Size],
+  filler: [u8],
+  kept: Size,
+) {
+  claim if scheme.encode_to_fit(text, capacities, filler) returns encoded {
     if encoded.bit_count <= kept <= 8 * encoded.bytes.size {
       scheme.decode_bits(encoded.bytes, kept) == text
     }
@@ -26,7 +32,7 @@ pub proof fn padding_can_be_dropped(scheme: Scheme, text: Str, capacities: [Size
 
 // If the first mode is a UTF-8 mode, or has a latch, a shift or a count of at least 3 bits to one,
 // no text is refused for its characters.
-pub proof fn utf8_takes_any_text(modes: [Mode], text: Str, capacities: [Size]) {
+pub proof fn utf8_takes_any_text(modes: [Mode], text: Str, capacities: [Size], filler: [u8]) {
   claim if Scheme(modes) returns scheme {
     if scheme.bits_needed(text) fails Unencodable(_) { not reach_utf8(modes) }
   }
@@ -36,6 +42,6 @@ pub proof fn utf8_takes_any_text(modes: [Mode], text: Str, capacities: [Size]) {
   }
 
   claim if Scheme(modes) returns scheme {
-    if scheme.encode_to_fit(text, capacities) fails Unencodable(_) { not reach_utf8(modes) }
+    if scheme.encode_to_fit(text, capacities, filler) fails Unencodable(_) { not reach_utf8(modes) }
   }
 }

@@ -103,3 +103,25 @@ pub proof fn first_byte(bytes: [u8]) {
 
   if bytes.size > 1 { first_byte(bytes[..bytes.size - 1]) }
 }
+
+// Replacing some bytes replaces just their bits.
+pub proof fn replace_bytes(bytes: [u8], start: Int, others: [u8]) {
+  spec end = start + others.size
+  claim if 0 <= start and end <= bytes.size {
+    bits_of(bytes[..start] + others + bytes[end..])
+      == bits_of(bytes)[..8 * start] + bits_of(others) + bits_of(bytes)[8 * end..]
+  }
+
+  if 0 <= start and end <= bytes.size {
+    join_bytes(bytes[..start], bytes[start..])
+    join_bytes(bytes[..end], bytes[end..])
+    join_bytes(bytes[..start], others)
+    join_bytes(bytes[..start] + others, bytes[end..])
+  }
+}
+
+proof fn join_bytes(first: [u8], second: [u8]) {
+  claim bits_of(first + second) == bits_of(first) + bits_of(second)
+
+  if second.size > 0 { join_bytes(first, second[..second.size - 1]) }
+}

@@ -7,7 +7,9 @@ import ./reader { character_meaning, link_for, meaning, run_meaning }
 import ./steps { Step, is_path, mode_after, path_bits, position_after, spells }
 import ./tables { Link, Table, is_sound }
 import ./utf8
-import ./writer { padding, path_encoding, run_encoding, step_encoding }
+import ./writer {
+  closing_size, filled_padding, padding, path_encoding, run_encoding, step_encoding,
+}
 
 // The bytes mean this text if they're cut off anywhere from `bit_count` bits on.
 pub spec fn holds_text(tables: [Table], bytes: [u8], bit_count: Int, text: [Char]) -> Bool {
@@ -16,22 +18,30 @@ pub spec fn holds_text(tables: [Table], bytes: [u8], bit_count: Int, text: [Char
   }
 }
 
-pub proof fn reads_back(tables: [Table], text: [Char], path: [Step], bytes: [u8]) {
+pub proof fn reads_back(
+  tables: [Table],
+  text: [Char],
+  path: [Step],
+  capacity: Int,
+  filler: [u8],
+  bytes: [u8],
+) {
   spec unpadded = path_encoding(tables, text, path)
   spec mode = mode_after(path, path.size)
+  spec rest = filled_padding(tables, mode, unpadded.size, capacity, filler)
 
-  require is_sound(tables), spells(tables, text, path), unpadded.size <= 8 * bytes.size
-  require bits_of(bytes) == unpadded + padding(tables, mode, 8 * bytes.size - unpadded.size)
+  require is_sound(tables), spells(tables, text, path), unpadded.size <= capacity
+  require bits_of(bytes) == unpadded + rest
 
   claim holds_text(tables, bytes, path_bits(tables, text, path), text)
 
   path_reads_back(tables, text, path, [], [])
+  filler_comes_last(tables, mode, unpadded.size, capacity, filler)
   prove every size in unpadded.size..=8 * bytes.size {
     meaning(tables, 0, bits_of(bytes)[..size]) == text
   } by {
-    spec kept = padding(tables, mode, size - unpadded.size)
-    padding_can_be_cut(tables, mode, 8 * bytes.size - unpadded.size, kept.size)
-    padding_means_nothing(tables, Size(mode), kept.size)
+    spec kept = rest[..size - unpadded.size]
+    padding_means_nothing(tables, Size(mode), rest, kept.size)
     path_reads_back(tables, text, path, kept, [])
 
     // Cutting the bytes short leaves the same message with less padding.
@@ -161,31 +171,40 @@ proof fn link_is_found(table: Table, link: Link) {
 
 // ## The padding
 
-proof fn padding_means_nothing(tables: [Table], mode: Size, size: Int) {
-  require is_sound(tables), mode < tables.size, tables[mode].can_pad(), size >= 0
-  decreases size
-  claim meaning(tables, mode, padding(tables, mode, size)) == []
-
-  spec table = tables[mode]
-  if table.end_code is some(code) {
-    bits.number_undoes_field(code, table.width, min(size, table.width))
-  } else if table.first_latch() is some(latch) {
-    link_is_found(table, latch)
-    bits.number_undoes_field(latch.code, table.width, min(size, table.width))
-    prove padding(tables, mode, size)[..min(size, table.width)]
-      == field(latch.code, table.width)[..min(size, table.width)]
-    if size >= table.width {
-      padding_means_nothing(tables, latch.target, size - table.width)
-    }
-  }
+// These bits are the padding until its end code is complete, and then anything.
+spec fn begins_as_padding(tables: [Table], mode: Int, rest: [Bool]) -> Bool {
+  size = closing_size(tables, mode, rest.size)
+  rest[..size] == padding(tables, mode, rest.size)[..size]
 }
 
-proof fn padding_can_be_cut(tables: [Table], mode: Int, size: Int, kept: Int) {
-  require 0 <= kept <= size
-  decreases size
-  claim padding(tables, mode, size)[..kept] == padding(tables, mode, kept)
+proof fn filler_comes_last(
+  tables: [Table],
+  mode: Int,
+  bit_count: Int,
+  capacity: Int,
+  filler: [u8],
+) {
+  require 0 <= bit_count <= capacity
+  claim begins_as_padding(tables, mode, filled_padding(tables, mode, bit_count, capacity, filler))
+}
 
-  if tables.get(mode) is some(table) and table.first_latch() is some(latch) and kept > table.width {
-    padding_can_be_cut(tables, latch.target, size - table.width, kept - table.width)
+proof fn padding_means_nothing(tables: [Table], mode: Size, rest: [Bool], kept: Int) {
+  require is_sound(tables), mode < tables.size, tables[mode].can_pad()
+  require begins_as_padding(tables, mode, rest), 0 <= kept <= rest.size
+  decreases rest.size
+  claim meaning(tables, mode, rest[..kept]) == []
+
+  spec table = tables[mode]
+  spec size = min(kept, table.width)
+  if table.end_code is some(code) {
+    bits.number_undoes_field(code, table.width, size)
+    prove rest[..size] == field(code, table.width)[..size]
+  } else if table.first_latch() is some(latch) {
+    link_is_found(table, latch)
+    bits.number_undoes_field(latch.code, table.width, size)
+    prove rest[..size] == field(latch.code, table.width)[..size]
+    if kept >= table.width {
+      padding_means_nothing(tables, latch.target, rest[table.width..], kept - table.width)
+    }
   }
 }

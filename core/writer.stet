@@ -20,7 +20,7 @@ pub fn write(
   proved require 0 <= last_mode < tables.size and tables[last_mode].can_pad()
   claim never panics
   claim bits_of(result)
-    == unpadded + padding(tables, last_mode, 8 * capacity.ceil_div(8) - unpadded.size)
+    == unpadded + filled_padding(tables, last_mode, unpadded.size, capacity, filler)
 
   var out = List<Bool>(), mode: Size = 0
   for i, step in path {
@@ -32,10 +32,14 @@ pub fn write(
 
   zeros_start = pad(edit out, tables, mode, capacity.round_up(8))
   var bytes = bits.to_bytes(out)
+  spec plain = bytes
 
   // The reader isn't told the filler, so it can only go in bytes that are wholly after the end
   // code.
-  put_filler(edit bytes, zeros_start.ceil_div(8), capacity / 8, filler)
+  start = zeros_start.ceil_div(8)
+  end = capacity / 8
+  put_filler(edit bytes, start, end, filler)
+  proof bits.replace_bytes(plain, start, repeated(filler, end - start))
   bytes
 }
 
@@ -89,12 +93,16 @@ fn pad(edit out: List<Bool>, tables: [Table], last_mode: Size, size: Int) -> Int
   proved require is_sound(tables), last_mode < tables.size, tables[last_mode].can_pad()
   claim never panics
   claim out == old out + padding(tables, last_mode, size - old out.size)
+  claim result == old out.size + closing_size(tables, last_mode, size - old out.size)
 
   var mode = last_mode, zeros_start = size
   while out.size < size {
     invariant (out + padding(tables, mode, size - out.size))[..size]
       == old out + padding(tables, last_mode, size - old out.size)
     invariant mode < tables.size and tables[mode].can_pad()
+    invariant zeros_start == size
+    invariant min(size, out.size + closing_size(tables, mode, size - out.size))
+      == old out.size + closing_size(tables, last_mode, size - old out.size)
 
     table = tables[mode]
     if table.end_code is some(code) {
@@ -115,6 +123,15 @@ fn pad(edit out: List<Bool>, tables: [Table], last_mode: Size, size: Int) -> Int
 
 // Repeats the filler over the bytes in start..end, if there are any.
 fn put_filler(edit bytes: [u8], start: Int, end: Int, filler: [u8]) {
+  proved require 0 <= start, end <= bytes.size
+  claim never panics
+  claim bytes
+    == if filler.size == 0 or start >= end {
+      old bytes
+    } else {
+      (old bytes)[..start] + repeated(filler, end - start) + (old bytes)[end..]
+    }
+
   if filler.is_empty() { return }
   for i in start..end { bytes[i] = filler[(i - start) % filler.size] }
 }
@@ -163,6 +180,47 @@ pub spec fn padding(tables: [Table], mode: Int, size: Int) -> [Bool] {
 
   latch = table.first_latch() else return zeros(size)
   (field(latch.code, table.width) + padding(tables, latch.target, size - table.width))[..size]
+}
+
+// How many of those bits come before the zeros. They're the latches and the end code.
+pub spec fn closing_size(tables: [Table], mode: Int, size: Int) -> Int {
+  decreases size
+  claim 0 <= result <= max(size, 0)
+
+  if size <= 0 { return 0 }
+  table = tables.get(mode) else return size
+  if table.end_code is not none { return min(size, table.width) }
+  latch = table.first_latch() else return size
+  min(size, table.width + closing_size(tables, latch.target, size - table.width))
+}
+
+// All that follows a message of `bit_count` bits in its container. It's the padding, with the
+// filler in each of the container's whole bytes after the end code.
+pub spec fn filled_padding(
+  tables: [Table],
+  mode: Int,
+  bit_count: Int,
+  capacity: Int,
+  filler: [u8],
+) -> [Bool] {
+  size = 8 * ((capacity + 7) / 8) - bit_count
+  plain = padding(tables, mode, size)
+  start = (bit_count + closing_size(tables, mode, size) + 7) / 8
+  end = capacity / 8
+  if filler.size == 0 or start >= end { return plain }
+  plain[..8 * start - bit_count]
+    + bits_of(repeated(filler, end - start))
+    + plain[8 * end - bit_count..]
+}
+
+spec fn repeated(filler: [u8], size: Int) -> [u8] {
+  decreases size
+  claim if filler.size > 0 {
+    result.size == max(size, 0) and every i, byte in result { byte == filler[i % filler.size] }
+  }
+
+  if size <= 0 or filler.size == 0 { return [] }
+  repeated(filler, size - 1) + [filler[(size - 1) % filler.size]]
 }
 
 spec fn zeros(size: Int) -> [Bool] {
