@@ -30,6 +30,20 @@ pub proof fn padding_can_be_dropped(
   }
 }
 
+// A filler never changes whether a text fits, or its bit count, segments or container.
+pub proof fn filler_keeps_choices(scheme: Scheme, text: Str, capacities: [Size], filler: [u8]) {
+  claim not (scheme.encode_to_fit(text, capacities) returns _
+    and scheme.encode_to_fit(text, capacities, filler) fails _)
+  claim not (scheme.encode_to_fit(text, capacities) fails _
+    and scheme.encode_to_fit(text, capacities, filler) returns _)
+  claim if scheme.encode_to_fit(text, capacities) returns plain
+      and scheme.encode_to_fit(text, capacities, filler) returns filled {
+    filled.bit_count == plain.bit_count
+      and filled.capacity == plain.capacity
+      and filled.segments == plain.segments
+  }
+}
+
 // If the first mode is a UTF-8 mode, or has a latch, a shift or a count of at least 3 bits to one,
 // no text is refused for its characters.
 pub proof fn utf8_takes_any_text(modes: [Mode], text: Str, capacities: [Size], filler: [u8]) {
