@@ -75,6 +75,37 @@ container's last byte ends. Of a mode's latches, it takes the one that's declare
 room of its own, so a text of 40 bits fits in 40. For that, the first mode and each mode that a
 latch leads to must have an end code or a latch.
 
+## Fillers
+A container's spare bytes are zeros, unless you give `encode_to_fit` a filler. A QR code wants EC 11
+there, and a tag in flash memory is best left at FF.
+
+```stet
+import acme/mixedmodes { Mode, Scheme, counted }
+
+fn main() {
+  capitals = "0123456789ABCDEFGHIJKLMNOPQRSTUVWXYZ $%*+-./:"
+  qr = Scheme([
+    Mode { name: "header", width: 4, switches: [counted(2, "capitals", 9)], end_code: 0 },
+    Mode { name: "capitals", width: 11, alphabet: capitals, group_size: 2 },
+  ])
+
+  encoded = qr.encode_to_fit("HELLO WORLD", [72, 104, 128], filler: [0xec, 0x11])
+  Console.print(encoded.bytes.map(byte => byte.hex(2)).join(" "))
+}
+```
+```text
+20 5b 0b 78 d1 72 dc 4d 43 40 ec 11 ec
+```
+
+The spare bytes are the container's whole bytes after the one in which the padding's end code
+finishes. They take the filler's bytes in order, from its first, repeated and cut off as needed. It
+can have any length and any bytes, and an empty one is the same as none. It needs no room, `explain`
+counts it as padding, and decoding isn't told it.
+
+Every other byte is as it is with no filler. So a last byte that's only partly in the container
+takes none, and nor does a byte that has some of the padding's latches or end code, where it could
+be read as characters. If the padding never comes to an end code, no filler is written.
+
 ## UTF-8 modes
 `utf8_mode(name, switches, end_code)` declares a mode that holds every character. If the first mode
 is one, or has a latch, a shift or a count of at least 3 bits to one, then no text is refused for
@@ -131,7 +162,7 @@ shift or a count, that of the switch. No character is replaced or dropped.
 |-|-|-|
 | `Scheme(modes)` | The modes, checked and ready for any number of texts | `SchemeError` |
 | `scheme.encode(text)` | An `Encoded`, padded to whole bytes | `Unencodable` |
-| `scheme.encode_to_fit(text, capacities)` | An `Encoded` that fills the smallest capacity that holds it. Capacities are in bits | `Unencodable`, `TooLong` |
+| `scheme.encode_to_fit(text, capacities, filler)` | An `Encoded` that fills the smallest capacity that holds it. Capacities are in bits, and the filler is optional | `Unencodable`, `TooLong` |
 | `scheme.bits_needed(text)` | The fewest bits, without writing them | `Unencodable` |
 | `scheme.decode(bytes)` | The text | `Damaged` |
 | `scheme.decode_bits(bytes, bit_count)` | The text in the first `bit_count` bits | `Damaged` |
@@ -156,7 +187,7 @@ more of both for more modes. The 7,089 digits of the largest QR code take about 
 characters in two modes about 0.4 s and 260 MB.
 
 ## What's proved
-For all modes, texts and bytes, with or without UTF-8 modes:
+For all modes, texts, fillers and bytes, with or without UTF-8 modes:
 - `Scheme` refuses modes just if they have one of the faults that a `SchemeError` can name, and the
   fault that it names is real.
 - No sequence of the declared groups, latches, shifts and counted segments writes the text in fewer
@@ -170,7 +201,8 @@ For all modes, texts and bytes, with or without UTF-8 modes:
   does.
 - The `segments` spell the text, and their bits add up to `bit_count`. The bytes are each segment in
   turn, with just the mode, entry, position, switch bits and text bits that it gives, and then the
-  padding.
+  padding, with the filler in just the spare bytes.
+- A filler never changes whether a text fits, or its bit count, segments or container.
 - If decoding returns a text, the bits are a way to write that text in the declared modes, followed
   by an end code or by the start of a word of padding. Bits that the format gives no meaning are
   refused, with the reason and position of their first fault.
@@ -186,8 +218,9 @@ And of UTF-8 modes:
 ## Where the proofs stop
 - They don't cover running out of memory, or how long a call takes.
 - They take the bit layout from spec functions in core/, which say what a group, a switch, a count
-  and the padding are, and which fault comes first. If those were changed along with the writer and
-  the reader, the proofs could still pass. That the layout is the one described above is only tested.
+  and the padding are, which bytes are spare, and which fault comes first. If those were changed
+  along with the writer and the reader, the proofs could still pass. That the layout is the one
+  described above is only tested.
 - They begin at the `Mode` records and end at the returned values, so they don't cover `latch`,
   `shift`, `counted` and `utf8_mode`, or anything that's printed.
 
@@ -196,6 +229,8 @@ And of UTF-8 modes:
   the same text, segments and padding in drawn messages, and the same text or fault in damaged ones.
   There are also examples by hand and from QR codes, and stored labels that must go on reading the
   same.
+- That a filler goes where this page says, and only replaces zeros. Drawn modes and fillers are
+  compared with a slow model.
 - That `explain` prints the segments and their totals, and the wording of each failure.
 - That `encode` and `encode_to_fit` choose the same segments for a text.
 - That long texts are prompt: 100,000 characters in each of 60 drawn sets of modes, of which 20
