@@ -114,9 +114,7 @@ pub proof fn replace_bytes(bytes: [u8], start: Int, others: [u8]) {
 
   if 0 <= start and end <= bytes.size {
     join_bytes(bytes[..start], bytes[start..])
-    join_bytes(bytes[..end], bytes[end..])
     join_bytes(bytes[..start], others)
-    join_bytes(bytes[..start] + others, bytes[end..])
   }
 }
 

@@ -36,6 +36,8 @@ pub proof fn reads_back(
   claim holds_text(tables, bytes, path_bits(tables, text, path), text)
 
   path_reads_back(tables, text, path, [], [])
+
+  // The reader stops at the end code, so it never gets to the filler.
   filler_comes_last(tables, mode, unpadded.size, capacity, filler)
   prove every size in unpadded.size..=8 * bytes.size {
     meaning(tables, 0, bits_of(bytes)[..size]) == text
