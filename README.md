@@ -188,41 +188,44 @@ characters in two modes about 0.4 s and 260 MB.
 
 ## What's proved
 For all modes, texts, fillers and bytes, with or without UTF-8 modes:
-- `Scheme` refuses modes just if they have one of the faults that a `SchemeError` can name, and the
-  fault that it names is real.
+- `Scheme` refuses any modes that have a fault that a `SchemeError` can name, and accepts all
+  others. The fault that it names is real.
 - No sequence of the declared groups, latches, shifts and counted segments writes the text in fewer
   bits than `bit_count`, while keeping each character whole.
-- Decoding what was encoded gives the exact text, from any container, with all, some or none of the
-  padding.
-- A text is `Unencodable` only if no sequence of the modes writes it. If some character is in no
-  mode, the first such character is reported. Otherwise some sequence reaches the one that's
-  reported, and none gets past it. Its `position` and `offset` are right.
+- Decoding what was encoded gives the exact text, from any container. Some or all of the padding can
+  be cut off, if `decode_bits` is told how many bits are left.
+- A text is `Unencodable` only if no sequence of the modes writes it. The first character that's in
+  no mode is reported or, if there's none, the one at which the furthest sequence gets stuck. Its
+  `position` and `offset` are right.
 - The container is the smallest of those given that holds the text, and `TooLong` means that none
   does.
-- The `segments` spell the text, and their bits add up to `bit_count`. The bytes are each segment in
-  turn, with just the mode, entry, position, switch bits and text bits that it gives, and then the
-  padding, with the filler in just the spare bytes.
+- The `segments` spell the text, and their bits add up to `bit_count`. Each is a true account of its
+  part of the bytes. After them comes the padding, with the filler in the spare bytes and nowhere
+  else.
 - A filler never changes whether a text fits, or its bit count, segments or container.
-- If decoding returns a text, the bits are a way to write that text in the declared modes, followed
-  by an end code or by the start of a word of padding. Bits that the format gives no meaning are
-  refused, with the reason and position of their first fault.
+- If decoding returns a text, the bits begin with a way to write that text in the declared modes.
+  What's left is nothing, part of a latch or an end code, or a whole end code and then anything at
+  all. Other bits are refused, with the reason and position of their first fault.
 - `Scheme`, encoding and decoding always end. `Scheme` and decoding never panic, and nor does
   encoding, apart from one check at run time: that no path it tries has more than 2^56 bits.
 
 And of UTF-8 modes:
 - If the first mode is one, or has a latch, a shift or a count of at least 3 bits to one, no text is
   `Unencodable`. With one declared anywhere, no character is `:uncovered`.
-- A character is written as its bytes in UTF-8, as Stet's standard library defines it. The
-  decoder lets a byte begin or continue a character just if some character's UTF-8 begins that way.
+- A character is written as its bytes in UTF-8, as Stet's standard library defines it. When
+  decoding, a byte is accepted as part of a character only if it can come next in valid UTF-8.
 
 ## Where the proofs stop
+- They don't say that damage is noticed. A message that's cut short can read as a shorter text, and
+  padding that you add or replace yourself can read as more characters.
 - They don't cover running out of memory, or how long a call takes.
-- They take the bit layout from spec functions in core/, which say what a group, a switch, a count
-  and the padding are, which bytes are spare, and which fault comes first. If those were changed
-  along with the writer and the reader, the proofs could still pass. That the layout is the one
-  described above is only tested.
+- They have their own definition of the bit layout, in core/. It says what a group, a switch, a
+  count and the padding are, which bytes are spare, and which fault comes first. That it's the
+  layout described above is only tested.
 - They begin at the `Mode` records and end at the returned values, so they don't cover `latch`,
   `shift`, `counted` and `utf8_mode`, or anything that's printed.
+- A number that's out of range, such as a width of 63 or a negative capacity, panics in your code
+  before the package sees it. So check any that come from a file or a user.
 
 ## What's only tested
 - That the layout is the one described above. A second reader, written from this page, has to find
