@@ -43,3 +43,43 @@ user. Scheme U is the ticket's: width 5, A to Z and then space, end code 31.
    width of 0 or 63 panics where the caller builds the `Mode`, so a program that reads modes from a
    file has to check them first. A capacity of 2^56, meant as "no limit", runs out of memory if it's
    chosen.
+
+## 2027-01-07, a second look
+**No bug found.** The five points above are still open.
+
+### What was tried
+This looked where the first review didn't, from programs that aren't committed.
+- **Real formats.** 6,288 QR messages, with all three classes of count width, runs at the limits of
+  the smallest class's counts, and 0 to 5 spare bytes. Each had the fewest bits, and the bytes that
+  the QR rules give for its segments, by a model in Python. Aztec's "Code 2D!" came out in its 56
+  bits, and teleprinter modes with no end code read back too.
+- **Known answers.** 20,000 messages were built by walking through drawn modes, most with many ties.
+  Each decoded to its text, and encoding that text never took more bits. Reordering the later modes,
+  the switches and the alphabets kept the bit count, and a message used as its own filler read back.
+  Cutting 1,500 of them at every bit gave the start of the text or `:truncated`, and nothing else.
+- **Old versions.** On 60,000 texts in modes with alphabets, the bytes, explanations and refusals
+  were the same as those of the first version (8c0b3a9) and the last one before UTF-8 (2708a42).
+- **As a dependency.** After `stet add`, `stet prove deps` passes. A `Scheme` gives the same answers
+  as a constant, and when 64 tasks share it. Builds for JavaScript and Python agreed on 2,000 texts,
+  with words and counts of 62 bits.
+- **Times, changing one thing at a time:** group size, count width, the order of the modes, unused
+  modes, 4,096 switches, a million capacities and a million segments. The slowest encoding took
+  1.6 s. A ring of 160 latches is 9 times slower if it's declared backward, at 0.4 s for 2,000
+  characters.
+- Odd mode names, empty texts and lists of capacities, and the demo with invalid UTF-8 and escapes.
+
+### For the owner to decide
+These aren't counted as bugs either, since nothing rules them out.
+
+6. **A QR message that's read with the wrong class's scheme can come back empty, with no warning.**
+   NOTES.md says to make a scheme for each class of sizes, and try them from the smallest. That's
+   safe for writing, but not for reading. Take a header of width 4 with end code 0, whose code 4 is
+   counted to a UTF-8 mode. With a count of 16 bits, "hello" is 40 00 56 86 56 C6 C6 F0. With a
+   count of 8 bits, those bytes decode to "". The reader has to choose its scheme by the container's
+   size, and no page says so.
+7. **A lone mode of digits in threes is accepted, but refuses any text whose length isn't a multiple
+   of 3.** With width 10 and end code 1023, "1234" is `:no_path` at "4". NOTES.md gives this rule,
+   but a user who only tries "123456" finds out later, from a message that doesn't mention groups.
+8. **A `SchemeError` prints a mode's name as it is.** If a mode named "a", a newline and ESC `[2J`
+   has the alphabet "aa", the message holds that newline and escape, which clears a terminal.
+   `explain` replaces them. It only matters if the modes come from someone else's file.
