@@ -1,16 +1,7 @@
 # Notes
 
 ## Open questions about the spec
-1. Is it right that a filler waits for the end code? In each of the ticket's cases, the end code
-   finishes in the byte in which the text's bits end, but it needn't. Reading isn't told the filler,
-   so one that began in the next byte could be read as characters, against rules 2 and 3. In scheme
-   U, "ABC" in 40 bits with the filler DE AD BE EF would be 00 45 DE AD BE, which is refused as
-   damaged, and "ABCDEFGH" in 48 with the filler 07 would gain an "A". So a byte is only spare once
-   the end code is complete, as in a QR code, and that "ABC" is 00 45 F0 DE AD. That goes for every
-   filler, even one like FF that would have finished this end code itself.
-2. Should a filler be refused if the padding never comes to an end code? Such padding is latches to
-   the end of the container, and any other byte there could be read as characters. For now the
-   container has no spare bytes, so the filler is accepted and none of it is written.
+None.
 
 ## Rules that must always hold
 These hold with UTF-8 modes too, and with any filler.
@@ -59,6 +50,9 @@ These hold with UTF-8 modes too, and with any filler.
 ### Fillers
 - The spare bytes are the container's whole bytes after the one in which the padding's end code
   finishes. They take the filler's bytes in order, from its first, repeated and cut off as needed.
+- A filler always waits for the whole end code, even one like FF that would have finished that code
+  itself. Reading isn't told the filler, so one that began any sooner could be read as characters.
+- Where no latches lead to an end code, a filler is accepted and none of it is written.
 - Every other byte is as it is with no filler: the text, the padding's latches and end code, the
   zeros that finish the end code's byte, and a last byte that's only partly in the container.
 - A filler may have any length and any bytes, and needs no room. The explanation counts it as padding.
