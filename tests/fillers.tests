@@ -14,7 +14,7 @@ fn upper() -> Scheme {
 }
 
 // Returns a container's bytes in hex, and checks that they read back.
-fn filled(scheme: Scheme, text: Str, capacity: Size, filler: Str) -> Text {
+pub fn filled(scheme: Scheme, text: Str, capacity: Size, filler: Str) -> Text {
   bytes = scheme.encode_to_fit(text, [capacity], from_hex(filler)).bytes
   expect scheme.decode(bytes) == text
   bytes.map(byte => byte.hex(2).upper_ascii()).join(" ")

@@ -54,6 +54,31 @@ pub fn labels() -> List<Mode> {
   ]
 }
 
+// Only digits has an end code, and the other two modes each list their latch to it last.
+pub fn tags() -> List<Mode> {
+  [
+    Mode {
+      name: "upper",
+      width: 5,
+      alphabet: "ABCDEFGHIJKLMNOPQRSTUVWXYZ ",
+      switches: [latch(28, to: "lower"), latch(29, to: "digits")],
+    },
+    Mode {
+      name: "lower",
+      width: 5,
+      alphabet: "abcdefghijklmnopqrstuvwxyz ",
+      switches: [latch(28, to: "upper"), latch(29, to: "digits")],
+    },
+    Mode {
+      name: "digits",
+      width: 4,
+      alphabet: "0123456789",
+      switches: [latch(14, to: "upper")],
+      end_code: 15,
+    },
+  ]
+}
+
 // Like a QR code's modes, with UTF-8 after a count of this many bits.
 pub fn counted_utf8(count_width: Int = 8) -> List<Mode> {
   switches = [counted(1, to: "digits", count_width: 10), counted(4, to: "bytes", count_width)]

@@ -5,7 +5,7 @@
 
 import codec
 import mixedmodes { Mode, Scheme }
-import ./samples { labels, qr }
+import ./samples { labels, qr, tags }
 
 fn read(modes: [Mode], hex: Str) -> Text {
   Scheme(modes).decode(codec.from_hex(hex) else panic("not hex"))
@@ -29,4 +29,8 @@ test "stored labels still read" {
 test "stored QR data still reads" {
   expect read(qr(), "100b18") == "99"
   expect read(qr(), "40352e92010280c566a6920765e3f695d59b0f7002d8") == "Ré 0123456789 ABCDEFGHIJ-42"
+}
+
+test "a stored tag that's padded with each mode's first latch still reads" {
+  expect read(tags(), "0bafce739ce7") == "BOX"
 }

@@ -1,0 +1,51 @@
+// Which latches the padding takes.
+
+import mixedmodes { Mode, Scheme, Switch, counted, latch, shift }
+import ./fillers { filled }
+import ./samples { tags }
+
+// From "a", "b" is a longer way to an end code than "c" or "d".
+fn fork(switches: [Switch]) -> List<Mode> {
+  [
+    Mode { name: "a", width: 4, alphabet: "xy", switches },
+    Mode { name: "b", width: 4, alphabet: "12", switches: [latch(9, to: "c")] },
+    Mode { name: "c", width: 4, alphabet: "+-", end_code: 14 },
+    Mode { name: "d", width: 4, alphabet: "*/", end_code: 15 },
+  ]
+}
+
+test "padding gets to an end code that the first latches never lead to" {
+  scheme = Scheme(tags())
+  expect scheme.bits_needed("BOX") == 15
+  expect filled(scheme, "BOX", 48, "FF") == "0B AF DF FF FF FF"
+  expect filled(scheme, "BOX", 48, "") == "0B AF DF 00 00 00"
+  expect filled(scheme, "BOX", 16, each("FF", "")) == "0B AF"
+  expect filled(scheme, "Box", 56, "DE AD") == "0F 1D 7E F8 DE AD DE"
+  expect filled(scheme, "BOX 12", 56, "FF") == "0B AF AE 89 78 FF FF"
+}
+
+test "padding takes the fewest latches, and the first declared of those that are equally good" {
+  (to_b, to_c, to_d) = (latch(5, to: "b"), latch(6, to: "c"), latch(7, to: "d"))
+  expect filled(Scheme(fork([to_b, to_d, to_c])), "y", 32, "AA") == "17 F0 AA AA"
+  expect filled(Scheme(fork([to_b, to_c, to_d])), "y", 32, "AA") == "16 E0 AA AA"
+}
+
+test "latches are counted, not bits" {
+  var modes = fork([latch(5, to: "b"), latch(7, to: "d")])
+  modes[3].width = 16
+  expect filled(Scheme(modes), "y", 32, "AA") == "17 00 0F AA"
+}
+
+test "shifts and counts are never padding" {
+  modes = fork([shift(7, to: "d"), counted(6, to: "c", count_width: 4), latch(5, to: "b")])
+  expect filled(Scheme(modes), "y", 32, "AA") == "15 9E AA AA"
+}
+
+test "where no latches lead to an end code, padding takes each mode's first" {
+  var modes = tags()
+  modes[2].end_code = none
+  expect filled(Scheme(modes), "BOX", 48, "FF") == "0B AF CE 73 9C E7"
+
+  cut_off = fork([shift(7, to: "d"), latch(9, to: "a"), latch(8, to: "a")])
+  expect filled(Scheme(cut_off), "y", 32, "AA") == "19 99 99 99"
+}
