@@ -192,3 +192,34 @@ fn add_run(edit rng: random.Rng, edit text: List<Char>, mode: Mode, size: Int) {
     )
   }
 }
+
+// ## Mazes of latches
+
+// Returns up to eight modes, of which few have an end code, so the way to one may be long or
+// missing. Each has a letter of its own, and a text can be made to end there.
+pub fn maze(seed: u64) -> List<Mode> {
+  var rng = random.new(seed)
+  mode_count = 2 + rng.below(7)
+  List.filled_by(mode_count, number => {
+    var codes = List.filled_by(8, code => code)
+    rng.shuffle(edit codes)
+    var switches =
+      List.filled_by(1 + rng.below(3), i => latch(codes[i], "mode {rng.below(mode_count)}"))
+    if rng.below(3) == 0 {
+      switches.push(shift(codes[3], "mode {rng.below(mode_count)}"))
+    }
+
+    if rng.below(3) == 0 {
+      switches.push(counted(codes[4], "mode {rng.below(mode_count)}", 1))
+    }
+
+    rng.shuffle(edit switches)
+    Mode {
+      name: "mode {number}",
+      width: 3 + rng.below(10),
+      alphabet: "abcdefgh"[number..number + 1],
+      switches,
+      end_code: if rng.below(5) == 0 { codes[5] } else { none },
+    }
+  })
+}

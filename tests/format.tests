@@ -41,7 +41,7 @@ test "padding is the end code and zeros, or latches where there's no end code" {
   expect scheme.encode("#").bytes == bytes_of("11101 011")
 }
 
-test "the padding takes the latch that's declared first, and an end code before any latch" {
+test "the padding takes an end code before any latch" {
   scheme = Scheme([
     Mode { name: "a", width: 3, switches: [latch(6, to: "b"), latch(1, to: "a")] },
     Mode { name: "b", width: 2, switches: [latch(1, to: "a")], end_code: 2 },

@@ -5,7 +5,7 @@
 // format has changed, so don't edit it to match.
 
 import mixedmodes { Damage, Damaged, Entry, Mode, Segment }
-import ./model { named, run_bits }
+import ./model { named, padding_latch, run_bits }
 
 // What some bits say, and the mode that they leave the message in.
 pub data Reading { segments: List<Segment> = [], text: Text = "", mode: Mode }
@@ -136,7 +136,7 @@ pub fn padding(modes: [Mode], last_mode: Mode, size: Int) -> Text {
     if mode.end_code is some(code) {
       digits += binary(code, mode.width) + "0".repeat(size)
     } else {
-      latch = mode.switches.first_where(switch => switch.kind is :latch) else panic("it can't pad")
+      latch = padding_latch(modes, mode)
       digits += binary(latch.code, mode.width)
       mode = named(modes, latch.to)
     }

@@ -1,6 +1,6 @@
-// A slow and plain account of what a text costs. It calls nothing in the package.
+// A slow and plain account of what a text costs, and how it ends. It calls nothing in the package.
 
-import mixedmodes { Mode }
+import mixedmodes { Mode, Switch }
 
 // Returns the fewest bits for each prefix of the text, by its number of characters. At each
 // position it tries every move from every mode that it has reached, until none is any cheaper.
@@ -78,6 +78,34 @@ pub fn run_bits(mode: Mode, count: Int) -> Int {
   count / mode.group_size * mode.width + bits
 }
 
+// Returns the fewest latches that lead to an end code, if any do. It tries every sequence of no
+// latches, then of one, and so on, each in the order declared.
+pub fn way_to_end(modes: [Mode], mode: Mode) -> List<Switch>? {
+  for size in 0..modes.size {
+    if way_of_size(modes, mode, size) is some(way) { return way }
+  }
+
+  none
+}
+
+fn way_of_size(modes: [Mode], mode: Mode, size: Int) -> List<Switch>? {
+  if size == 0 { return mode.end_code.map(_ => List<Switch>()) }
+  for switch in mode.switches {
+    if switch.kind is :latch
+        and way_of_size(modes, named(modes, switch.to), size - 1) is some(rest) {
+      return [switch] + rest
+    }
+  }
+
+  none
+}
+
+// Returns the latch that padding takes from a mode with no end code.
+pub fn padding_latch(modes: [Mode], mode: Mode) -> Switch {
+  if way_to_end(modes, mode) is some(way) { return way[0] }
+  mode.switches.first_where(switch => switch.kind is :latch) else panic("it can't pad")
+}
+
 // Returns what a container's bytes become with a filler, given what they are with none. Its text
 // takes `bit_count` bits, and leaves the message in `last_mode`.
 pub fn with_filler(
@@ -91,8 +119,7 @@ pub fn with_filler(
   // The bits are in use up to the last of the end code, if the padding gets that far.
   var used = bit_count + last_mode.width, mode = last_mode
   while mode.end_code is none and used < capacity {
-    latch = mode.switches.first_where(switch => switch.kind is :latch) else panic("it can't pad")
-    mode = named(modes, latch.to)
+    mode = named(modes, padding_latch(modes, mode).to)
     used += mode.width
   }
 

@@ -1,7 +1,10 @@
 // Which latches the padding takes.
 
 import mixedmodes { Mode, Scheme, Switch, counted, latch, shift }
+import ./drawn { maze }
 import ./fillers { filled }
+import ./layout { digits_of }
+import ./model
 import ./samples { tags }
 
 // From "a", "b" is a longer way to an end code than "c" or "d".
@@ -48,4 +51,50 @@ test "where no latches lead to an end code, padding takes each mode's first" {
 
   cut_off = fork([shift(7, to: "d"), latch(9, to: "a"), latch(8, to: "a")])
   expect filled(Scheme(cut_off), "y", 32, "AA") == "19 99 99 99"
+}
+
+test "if any latches lead to an end code, the fewest are taken, and then comes the filler" (
+  seed: u64,
+  filler: [u8; 3],
+) {
+  modes = maze(seed)
+  scheme = Scheme(modes)
+  for text in modes.map(mode => mode.alphabet.repeat(20)) {
+    needed = scheme.bits_needed(text) catch _ { continue }
+
+    // No way to an end code takes more than eight words of 12 bits.
+    bytes = scheme.encode_to_fit(text, [needed.round_up(8) + 128], filler).bytes
+    digits = digits_of(bytes)
+    unpadded = layout.read(modes, digits[..needed])
+    way = model.way_to_end(modes, unpadded.mode) else continue
+
+    padded = layout.read(modes, digits)
+    expect padded.text == text and padded.mode.end_code is not none
+    expect padded.segments.size == unpadded.segments.size + way.size
+
+    used =
+      padded.segments.sum(segment => segment.switch_bits + segment.text_bits) + padded.mode.width
+    spare = bytes[used.ceil_div(8)..]
+    expect spare.size >= 4 and spare.chunks(3).all(chunk => filler.starts_with(chunk))
+  }
+}
+
+test "padding through a maze is the model's, and can be cut off anywhere" (
+  seed: u64,
+  spare: u8,
+  filler: List<u8>,
+) {
+  modes = maze(seed)
+  scheme = Scheme(modes)
+  for text in modes.map(mode => mode.alphabet.repeat(20)) {
+    needed = scheme.bits_needed(text) catch _ { continue }
+    plain = scheme.encode_to_fit(text, [needed + spare]).bytes
+    digits = digits_of(plain)
+    last_mode = layout.read(modes, digits[..needed]).mode
+    expect digits[needed..] == layout.padding(modes, last_mode, digits.size - needed)
+
+    bytes = scheme.encode_to_fit(text, [needed + spare], filler).bytes
+    expect bytes == model.with_filler(modes, last_mode, plain, needed, needed + spare, filler)
+    for size in needed..=8 * bytes.size { expect scheme.decode_bits(bytes, size) == text }
+  }
 }
