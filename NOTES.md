@@ -19,10 +19,13 @@ These hold with UTF-8 modes too, and with any filler.
 10. If my first mode is a UTF-8 mode, or has a latch, a shift or a count of at least 3 bits to one,
     no text is ever refused for its characters.
 11. Modes with alphabets give the same bits, segments and refusals as they did before there were
-    UTF-8 modes, and as quickly.
+    UTF-8 modes, and as quickly, except for the latches that rule 14 chooses.
 12. A filler never changes the bit count, the segments or the container that I get for a text.
 13. With no filler, or an empty one, I get the same bytes as before there were fillers, and as
-    quickly.
+    quickly, except for the latches that rule 14 chooses.
+14. If any latches lead from where my text ends to an end code, the padding takes the fewest that
+    do, and every whole byte of the container after the one in which that code finishes has my
+    filler.
 
 ## Other rules
 - Padding comes from the modes. A scheme is refused if its first mode, or one that any latch leads

@@ -71,9 +71,12 @@ numbered from 0 with no words left for codes. A mode that's latched into only ha
 Widths and group sizes go from 1 to 62.
 
 Padding is latches until a mode has an end code, and then that code and zeros, cut off where the
-container's last byte ends. Of a mode's latches, it takes the one that's declared first. It needs no
-room of its own, so a text of 40 bits fits in 40. For that, the first mode and each mode that a
-latch leads to must have an end code or a latch.
+container's last byte ends. It needs no room of its own, so a text of 40 bits fits in 40. For that,
+the first mode and each mode that a latch leads to must have an end code or a latch.
+
+Padding takes the fewest latches that lead to an end code, however many bits they are, and never a
+shift or a count. If several of a mode's latches are equally good, it takes the first declared of
+those. Where no latches lead to an end code, it takes each mode's first.
 
 ## Fillers
 A container's spare bytes are zeros, unless you give `encode_to_fit` a filler. A QR code wants EC 11
@@ -104,7 +107,8 @@ counts it as padding, and decoding isn't told it.
 
 Every other byte is as it is with no filler. So a last byte that's only partly in the container
 takes none, and nor does a byte that has some of the padding's latches or end code, where it could
-be read as characters. If the padding never comes to an end code, no filler is written.
+be read as characters. Where no latches lead to an end code, a filler is accepted and none of it is
+written.
 
 ## UTF-8 modes
 `utf8_mode(name, switches, end_code)` declares a mode that holds every character. If the first mode

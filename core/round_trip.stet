@@ -2,6 +2,7 @@
 // Nothing here is compiled.
 
 import ./bits { bits_of, field, number_of }
+import ./endings { padding_latch }
 import ./groups
 import ./reader { character_meaning, link_for, meaning, run_meaning }
 import ./steps { Step, is_path, mode_after, path_bits, position_after, spells }
@@ -201,7 +202,7 @@ proof fn padding_means_nothing(tables: [Table], mode: Size, rest: [Bool], kept: 
   if table.end_code is some(code) {
     bits.number_undoes_field(code, table.width, size)
     prove rest[..size] == field(code, table.width)[..size]
-  } else if table.first_latch() is some(latch) {
+  } else if padding_latch(tables, mode) is some(latch) {
     link_is_found(table, latch)
     bits.number_undoes_field(latch.code, table.width, size)
     prove rest[..size] == field(latch.code, table.width)[..size]

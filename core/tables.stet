@@ -1,6 +1,7 @@
 // Checks a user's modes, and turns them into tables that are ready for use.
 
 import ./bits { Width }
+import ./endings
 import ./modes {
   Code, FieldWidth, GroupSize, Mode, ModeProblem, SchemeError, SwitchKind, fits_any_character,
   have_fault, is_used_by_utf8, reach_utf8,
@@ -22,6 +23,8 @@ pub type Table {
   pub readonly digits: Map<Char, Size>,
   // The words that the links and the end code take, in ascending order.
   pub readonly codes: List<Code>,
+  // The fewest latches that lead from here to a mode with an end code, if any do.
+  pub readonly distance: Size? = none,
   // The width of a group that's short, for each number of characters below `group_size`.
   short_widths: List<Width>,
 }
@@ -68,6 +71,9 @@ pub fn compile(modes: [Mode]) -> List<Table> fails SchemeError {
 
     tables.push(Table.new(mode, positions) catch problem { fail :in_mode(mode.name, problem) })
   }
+
+  distances = endings.measure(tables)
+  for position, edit table in tables { table.distance = distances[position] }
 
   proof padding_is_as_declared(tables, modes)
   require_padding(tables[0])

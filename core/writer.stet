@@ -1,6 +1,7 @@
 // Writes the bits of a path, and pads them.
 
 import ./bits { bits_of, field }
+import ./endings { padding_latch }
 import ./groups
 import ./steps { Step, is_path, mode_after }
 import ./tables { Table, is_sound }
@@ -112,7 +113,8 @@ fn pad(edit out: List<Bool>, tables: [Table], last_mode: Size, size: Int) -> Int
       break
     }
 
-    latch = table.first_latch() else panic("a mode that a message stops in has a way to pad")
+    latch =
+      padding_latch(tables, mode) else panic("a mode that a message stops in has a way to pad")
     bits.put(edit out, latch.code, table.width)
     mode = latch.target
   }
@@ -178,7 +180,7 @@ pub spec fn padding(tables: [Table], mode: Int, size: Int) -> [Bool] {
     return (field(code, table.width) + zeros(size - table.width))[..size]
   }
 
-  latch = table.first_latch() else return zeros(size)
+  latch = padding_latch(tables, mode) else return zeros(size)
   (field(latch.code, table.width) + padding(tables, latch.target, size - table.width))[..size]
 }
 
@@ -190,7 +192,7 @@ pub spec fn closing_size(tables: [Table], mode: Int, size: Int) -> Int {
   if size <= 0 { return 0 }
   table = tables.get(mode) else return size
   if table.end_code is not none { return min(size, table.width) }
-  latch = table.first_latch() else return size
+  latch = padding_latch(tables, mode) else return size
   min(size, table.width + closing_size(tables, latch.target, size - table.width))
 }
 

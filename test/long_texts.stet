@@ -54,6 +54,20 @@ fn check_filler(what: Str, filler: [u8], byte_count: Size) {
   Console.print("{what}: {Clock.monotonic() - start}")
 }
 
+// Each mode's first latch goes back to the start, and its second leads on toward the only end code.
+fn check_chain(what: Str, mode_count: Size) {
+  start = Clock.monotonic()
+  var modes = List.filled_by(mode_count - 1, i => {
+    Mode { name: "{i}", width: 8, switches: [latch(0, to: "0"), latch(1, to: "{i + 1}")] }
+  })
+
+  modes.push(Mode { name: "{mode_count - 1}", width: 8, end_code: 2 })
+
+  bytes = Scheme(modes).encode_to_fit("", [8 * (mode_count + 1)], filler: [0xff]).bytes
+  if bytes != List.filled(mode_count - 1, u8(1)) + [2, 0xff] { fail Wrong { what } }
+  Console.print("{what}: {Clock.monotonic() - start}")
+}
+
 fn main() {
   // The standard gives 7,089 digits as the most that fit in the 23,648 bits of version 40.
   check("the fullest QR code", large_qr(), "7".repeat(7089), 23_648)
@@ -70,4 +84,6 @@ fn main() {
     List.filled_by(3_000_001, i => u8(i % 251)),
     10_000_000,
   )
+
+  check_chain("padding through 300,000 modes", 300_000)
 }
