@@ -9,7 +9,7 @@ fn digits() -> Mode {
   Mode { name: "digits", width: 4, alphabet: "0123456789", end_code: 15 }
 }
 
-fn refusal(modes: [Mode]) -> Text {
+pub fn refusal(modes: [Mode]) -> Text {
   _ = Scheme(modes) catch problem { return "{problem}" }
   "accepted"
 }
