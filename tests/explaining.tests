@@ -4,7 +4,7 @@ import json
 import mixedmodes { Encoded, Scheme, Segment }
 import ./drawn { Scale, draw }
 import ./model
-import ./samples { labels, qr }
+import ./samples { every_character, labels, qr }
 
 test "each kind of segment is explained" {
   expect Scheme(labels()).encode_to_fit("BIN#A4217/é😀 ofX", [64, 128]).explain() == """
@@ -79,13 +79,10 @@ test "the table has a line with each segment's fields, and then the totals" (see
 test "a control character or an invisible mark is shown as an escape, and isn't lost" {
   expect Scheme(qr()).encode("\u{7f}\u{9b}").explain().contains(`"\u007f\u009b"`)
 
-  every_character = Text.from_chars(
-    List.filled_by(0x11_0000, number => number).filter_map(number => Char.of(u32(number)))
-  )
   segment = Segment {
     mode: "any",
     entry: :current,
-    text: every_character,
+    text: every_character(),
     position: 0,
     switch_bits: 0,
     text_bits: 0,
@@ -93,5 +90,5 @@ test "a control character or an invisible mark is shown as an escape, and isn't 
 
   table = Encoded { bytes: [], bit_count: 0, capacity: 0, segments: [segment] }.explain()
   line = table.lines()[1]
-  expect json.decode<Text>(line[line.find_or_end('"')..]) == every_character
+  expect json.decode<Text>(line[line.find_or_end('"')..]) == segment.text
 }

@@ -106,6 +106,12 @@ pub fn latched_utf8() -> List<Mode> {
 
 pub fn lone_utf8() -> List<Mode> { [utf8_mode("bytes", end_code: 255)] }
 
+pub fn every_character() -> Text {
+  Text.from_chars(
+    List.filled_by(0x11_0000, number => number).filter_map(number => Char.of(u32(number)))
+  )
+}
+
 // Returns the bytes for some hex, which may have spaces.
 pub fn from_hex(hex: Str) -> List<u8> { codec.from_hex(hex.replace(" ", "")) else panic("not hex") }
 
