@@ -26,6 +26,7 @@ These hold with UTF-8 modes too, and with any filler.
 14. If any latches lead from where my text ends to an end code, the padding takes the fewest that
     do, and every whole byte of the container after the one in which that code finishes has my
     filler.
+15. A refusal of my modes is one line that's safe to print, whatever their names are.
 
 ## Other rules
 - Padding comes from the modes. A scheme is refused if its first mode, or one that any latch leads

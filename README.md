@@ -177,6 +177,10 @@ that was chosen, and its `segments`. An `Unencodable` has the `character`, its `
 characters from 0, its `offset` in bytes, and a `reason`: `:uncovered` if no mode has it, or
 `:no_path` if no sequence of modes gets past it.
 
+A `SchemeError` prints as one line. It gives each name as `explain` gives a segment's text: as a JSON
+string, with escapes for whatever isn't safe to print. The names in the failure itself are exactly as
+you declared them.
+
 Don't pad the bytes yourself, since zeros may be characters: give `encode_to_fit` the size that you
 want. It fills the whole container, so a huge capacity that stands for "no limit" runs out of memory
 if it's chosen: catch `TooLong` and call `encode` instead. If you keep only part of the last byte,
@@ -239,6 +243,7 @@ And of UTF-8 modes:
 - That a filler goes where this page says, and only replaces zeros. Drawn modes and fillers are
   compared with a slow model.
 - That `explain` prints the segments and their totals, and the wording of each failure.
+- That a `SchemeError` prints as one safe line, whatever characters its names have.
 - That `encode` and `encode_to_fit` choose the same segments for a text.
 - That long texts are prompt: 100,000 characters in each of 60 drawn sets of modes, of which 20
   have a UTF-8 mode.

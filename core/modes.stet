@@ -1,6 +1,7 @@
 // What a user declares: modes, the switches between them, and what can be wrong with those.
 
 import ./bits
+import ./quoting { quote }
 
 pub type FieldWidth = Int where 1 <= it <= bits.max_width
 
@@ -50,8 +51,8 @@ SchemeError is Shown {
   fn text(self) -> Text {
     match self {
       :no_modes => "a scheme needs at least one mode"
-      :repeated_name(name) => "two modes are named \"{name}\""
-      :in_mode(name, problem) => "mode \"{name}\" {describe(problem)}"
+      :repeated_name(name) => "two modes are named {quote(name)}"
+      :in_mode(name, problem) => "mode {quote(name)} {describe(problem)}"
     }
   }
 }
@@ -59,7 +60,7 @@ SchemeError is Shown {
 fn describe(problem: ModeProblem) -> Text {
   match problem {
     :repeated_character(character) => "has {show_character(character)} twice in its alphabet"
-    :unknown_mode(name) => "switches to \"{name}\", which isn't a mode"
+    :unknown_mode(name) => "switches to {quote(name)}, which isn't a mode"
     :repeated_code(code) => "uses the code {code} twice"
     :code_too_wide(code) => "is too narrow for the code {code}"
     :too_narrow => "is too narrow to give each group and each code a word of its own"

@@ -2,9 +2,9 @@
 
 part segments_proof
 
-import json
 import unicode
 import ./bits { field }
+import ./quoting { quote }
 import ./steps { Step, count_width, is_path, mode_after, position_after, spells }
 import ./tables { Table }
 import ./writer { path_encoding, run_encoding, step_encoding }
@@ -113,29 +113,6 @@ pub fn format(segments: [Segment]) -> Text {
   }
 
   unicode.format_table(rows, [:right, :left, :left, :right, :right])
-}
-
-// Returns a JSON string that also escapes what's unsafe to print, which the table would otherwise
-// replace or drop.
-fn quote(text: Str) -> Text {
-  var quoted = ""
-  for character in json.quote(text).chars {
-    if character.is_unsafe_to_print() {
-      quoted.add(escape(character))
-    } else {
-      quoted.push_char(character)
-    }
-  }
-
-  quoted
-}
-
-// JSON writes a character above U+FFFF as a surrogate pair.
-fn escape(character: Char) -> Text {
-  number = Int(character)
-  if number <= 0xffff { return "\\u{number.hex(4)}" }
-  above = number - 0x1_0000
-  "\\u{(0xd800 + above / 0x400).hex(4)}\\u{(0xdc00 + above % 0x400).hex(4)}"
 }
 
 // ## What the claims are written in
