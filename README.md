@@ -186,6 +186,12 @@ want. It fills the whole container, so a huge capacity that stands for "no limit
 if it's chosen: catch `TooLong` and call `encode` instead. If you keep only part of the last byte,
 read it with `decode_bits`.
 
+A message must be read with the modes that wrote it. Its bits don't say which those were, and other
+modes may give another text with no warning. A QR code's counts are wider in its larger sizes, so it
+needs a scheme for each class of sizes. To write one, try the schemes from the smallest, each with
+its own capacities. To read one, let the container's size choose the scheme, and don't try them in
+turn: "hello", written with a count of 16 bits, reads as an empty text with a count of 8.
+
 A `Damaged` has a `reason`, which is `:truncated` or `:unknown_word`, and the `position` in bits of
 the first word at fault. For a fault in a count, or in the characters after a shift or a count,
 that's the switch. There's no checksum, so damaged bits may decode to another text.

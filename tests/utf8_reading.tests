@@ -63,3 +63,10 @@ test "any two bytes and some more are read just if the standard library calls th
     }
   }
 }
+
+test "a message has to be read with the width of count that wrote it" {
+  bytes = Scheme(counted_utf8(count_width: 16)).encode("hello").bytes
+  expect bytes == from_hex("40 00 56 86 56 C6 C6 F0")
+  expect Scheme(counted_utf8(count_width: 16)).decode(bytes) == "hello"
+  expect Scheme(counted_utf8(count_width: 8)).decode(bytes) == ""
+}
