@@ -35,8 +35,6 @@ These hold with UTF-8 modes too, and with any filler.
 - A count's width is fixed within a scheme. If it depends on the container, as in a QR code, make a
   scheme for each class of sizes. To write, try them from the smallest, each with its own sizes. To
   read, choose by the container's size, since a message must be read with the modes that wrote it.
-- A short group needs a shift or a count. So a lone mode of digits in threes refuses "1234" as
-  `:no_path`, unless it has a shift to itself.
 - A container is filled however large it is, which takes about a byte of memory for each bit.
   Decoding takes as much for the bytes that it's given, even if the text ends early.
 - Of two paths with the same number of bits, either may be chosen, but always the same one for the

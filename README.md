@@ -67,8 +67,12 @@ so "aa" comes before "ab", and that before "ba".
 
 After a shift or a count, a group can be short, and then takes the fewest bits that hold it. So the
 digits above take 10 bits for three, 7 for two and 4 for one. Only the last group is short, and it's
-numbered from 0 with no words left for codes. A mode that's latched into only has full groups.
-Widths and group sizes go from 1 to 62.
+numbered from 0 with no words left for codes. Widths and group sizes go from 1 to 62.
+
+The first mode only takes full groups, and so does a mode that's latched into. So a lone mode of
+digits in threes takes "123456", but refuses "1234" as `:no_path`. The way out is a shift from the
+mode to itself, such as `shift(1022, to: "digits")`, which carries each character that's left over.
+With a width of 10, "1234" then takes 24 bits.
 
 Padding is latches until a mode has an end code, and then that code and zeros, cut off where the
 container's last byte ends. It needs no room of its own, so a text of 40 bits fits in 40. For that,

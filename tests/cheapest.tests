@@ -62,6 +62,17 @@ test "a character that no path gets past is reported by position" {
   expect one_way.bits_needed("aabba") fails Unencodable { position: 4, reason: :no_path, .. }
 }
 
+test "the first mode only takes full groups, unless it has a shift to itself" {
+  digits = Mode { name: "digits", width: 10, alphabet: "0123456789", group_size: 3, end_code: 1023 }
+  expect Scheme([digits]).bits_needed("123456") == 20
+  expect Scheme([digits]).encode("1234") fails Unencodable { position: 3, reason: :no_path, .. }
+
+  scheme = Scheme([Mode { ..digits, switches: [shift(1022, to: "digits")] }])
+  (text, bit_count) = each(("1234", 24), ("12345", 38))
+  encoded = scheme.encode(text)
+  expect encoded.bit_count == bit_count and scheme.decode(encoded.bytes) == text
+}
+
 test "it agrees with a slow model, on random modes" (seed: u64) {
   sample = draw(seed, each(Scale.all))
   modes = sample.modes
