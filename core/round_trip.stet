@@ -199,10 +199,11 @@ proof fn padding_means_nothing(tables: [Table], mode: Size, rest: [Bool], kept: 
 
   spec table = tables[mode]
   spec size = min(kept, table.width)
+  endings.latch_is_found(tables, mode)
   if table.end_code is some(code) {
     bits.number_undoes_field(code, table.width, size)
     prove rest[..size] == field(code, table.width)[..size]
-  } else if padding_latch(tables, mode) is some(latch) {
+  } else if padding_latch(tables, table) is some(latch) {
     link_is_found(table, latch)
     bits.number_undoes_field(latch.code, table.width, size)
     prove rest[..size] == field(latch.code, table.width)[..size]

@@ -72,15 +72,25 @@ pub fn compile(modes: [Mode]) -> List<Table> fails SchemeError {
     tables.push(Table.new(mode, positions) catch problem { fail :in_mode(mode.name, problem) })
   }
 
-  distances = endings.measure(tables)
-  for position, edit table in tables { table.distance = distances[position] }
-
+  set_distances(edit tables)
   proof padding_is_as_declared(tables, modes)
   require_padding(tables[0])
   for table in tables { require_padding_after_latches(table, tables) }
 
   proof sound_tables_have_no_fault(tables, modes)
   tables
+}
+
+fn set_distances(edit tables: List<Table>) {
+  proved require endings.have_targets(tables)
+  claim endings.are_measured(tables)
+  claim tables.size == old tables.size and every i, table in tables {
+    identical(table, Table { ..(old tables)[i], distance: table.distance })
+  }
+
+  distances = endings.measure(tables)
+  for position, edit table in tables { table.distance = distances[position] }
+  prove tables.map(table => table.distance) == distances
 }
 
 // A message can only stop in the first mode, or in one that a latch leads to.
@@ -250,12 +260,15 @@ pub fn Table.run_width(self, size: Int) -> Int {
 
 // ## What the claims are written in
 
-// There's a mode to start in, every switch leads to a mode, and a message can be padded wherever it
-// stops.
+// There's a mode to start in, every switch leads to a mode, the distances are right, and a message
+// can be padded wherever it stops.
 pub spec fn is_sound(tables: [Table]) -> Bool {
-  tables.size > 0 and tables[0].can_pad() and every table in tables {
-    table.latches_can_pad(tables) and every link in table.links { link.target < tables.size }
-  }
+  tables.size > 0
+    and tables[0].can_pad()
+    and endings.are_measured(tables)
+    and every table in tables {
+      table.latches_can_pad(tables) and every link in table.links { link.target < tables.size }
+    }
 }
 
 spec fn Table.latches_can_pad(self, tables: [Table]) -> Bool {

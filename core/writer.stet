@@ -113,8 +113,9 @@ fn pad(edit out: List<Bool>, tables: [Table], last_mode: Size, size: Int) -> Int
       break
     }
 
+    proof endings.latch_is_found(tables, mode)
     latch =
-      padding_latch(tables, mode) else panic("a mode that a message stops in has a way to pad")
+      padding_latch(tables, table) else panic("a mode that a message stops in has a way to pad")
     bits.put(edit out, latch.code, table.width)
     mode = latch.target
   }
@@ -180,7 +181,7 @@ pub spec fn padding(tables: [Table], mode: Int, size: Int) -> [Bool] {
     return (field(code, table.width) + zeros(size - table.width))[..size]
   }
 
-  latch = padding_latch(tables, mode) else return zeros(size)
+  latch = padding_latch(tables, table) else return zeros(size)
   (field(latch.code, table.width) + padding(tables, latch.target, size - table.width))[..size]
 }
 
@@ -192,7 +193,7 @@ pub spec fn closing_size(tables: [Table], mode: Int, size: Int) -> Int {
   if size <= 0 { return 0 }
   table = tables.get(mode) else return size
   if table.end_code is not none { return min(size, table.width) }
-  latch = padding_latch(tables, mode) else return size
+  latch = padding_latch(tables, table) else return size
   min(size, table.width + closing_size(tables, latch.target, size - table.width))
 }
 
