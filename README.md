@@ -220,6 +220,9 @@ For all modes, texts, fillers and bytes, with or without UTF-8 modes:
 - The `segments` spell the text, and their bits add up to `bit_count`. Each is a true account of its
   part of the bytes. After them comes the padding, with the filler in the spare bytes and nowhere
   else.
+- If any latches lead from where the text ends to an end code, the padding takes the fewest that do,
+  as far as there's room. Each of the container's whole bytes after that code has the filler. A
+  latch is only passed over for one that's declared later if that one is better.
 - A filler never changes whether a text fits, or its bit count, segments or container.
 - If decoding returns a text, the bits begin with a way to write that text in the declared modes.
   What's left is nothing, part of a latch or an end code, or a whole end code and then anything at
@@ -261,4 +264,5 @@ And of UTF-8 modes:
 The bit counts and the accepted modes are also compared with slow models, and the bit counts with
 every string of up to 10 bits that the decoder accepts. Drawn modes have words, groups and counts up
 to the limit of 62, and drawn texts have up to several hundred characters. Half of the drawn
-sets have UTF-8 modes.
+sets have UTF-8 modes. The padding's latches are also compared with a slow model, on drawn modes
+that have many latches and few end codes.

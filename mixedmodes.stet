@@ -4,6 +4,7 @@ pub module
 
 import ./core/bits
 import ./core/faithful
+import ./core/fewest_latches
 import ./core/modes
 import ./core/planner { Path }
 import ./core/reader
@@ -196,6 +197,14 @@ fn Scheme.fill(self, text: [Char], path: Path, capacity: Size, filler: [u8]) -> 
   described = segments.of_path(@tables, text, path.steps)
   spec last_mode = steps.mode_after(path.steps, path.steps.size)
   proof segments.add_up(@tables, described, text, bits.bits_of(bytes)[..path.cost], last_mode)
+  proof fewest_latches.padding_ends(
+    @tables,
+    last_mode,
+    bits.bits_of(bytes),
+    path.cost,
+    capacity,
+    filler,
+  )
   Encoded { bytes, bit_count: path.cost, capacity, segments: described }
 }
 
@@ -310,13 +319,16 @@ spec fn Scheme.holds_text(self, encoded: Encoded, text: Str) -> Bool {
 }
 
 // The bytes are the bits that the segments describe, and then the padding for the last mode, with
-// the filler in its spare bytes.
+// the filler in its spare bytes. That padding takes the fewest latches to an end code.
 spec fn Scheme.is_explained(self, encoded: Encoded, text: [Char], filler: [u8]) -> Bool {
   message = bits.bits_of(encoded.bytes)
   0 <= encoded.bit_count <= message.size and any mode in 0..@tables.size {
     segments.account_for(@tables, encoded.segments, text, message[..encoded.bit_count], mode)
       and message[encoded.bit_count..]
         == writer.filled_padding(@tables, mode, encoded.bit_count, encoded.capacity, filler)
+      and fewest_latches.is_ended(
+        @tables, mode, message, encoded.bit_count, encoded.capacity, filler,
+      )
   }
 }
 

@@ -172,3 +172,17 @@ pub proof fn latch_is_found(tables: [Table], mode: Size) {
   require are_measured(tables), mode < tables.size, tables[mode].can_pad()
   claim tables[mode].end_code is not none or padding_latch(tables, tables[mode]) is not none
 }
+
+pub proof fn latch_adds_one(tables: [Table], mode: Int, link: Link) {
+  require are_measured(tables), 0 <= mode < tables.size, tables[mode].links.has(link)
+  require link.kind is :latch, link.target < tables.size
+  claim if tables[link.target].distance is some(rest) {
+    tables[mode].distance is some(distance) and distance <= rest + 1
+  }
+
+  spec distances = tables.map(table => table.distance)
+  if tables[link.target].distance is some(rest) {
+    prove has_way(tables[mode], rest + 1, distances)
+    prove has_all_at(distances, rest + 1, tables)
+  }
+}

@@ -216,7 +216,7 @@ pub spec fn filled_padding(
     + plain[8 * end - bit_count..]
 }
 
-spec fn repeated(filler: [u8], size: Int) -> [u8] {
+pub spec fn repeated(filler: [u8], size: Int) -> [u8] {
   decreases size
   claim if filler.size > 0 {
     result.size == max(size, 0) and every i, byte in result { byte == filler[i % filler.size] }

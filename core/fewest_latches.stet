@@ -1,0 +1,193 @@
+// The proof that padding takes the fewest latches to an end code, and that the filler follows. Its
+// claims are about every way through the latches, and not the distances that the code goes by.
+// Nothing here is compiled.
+
+import ./bits { bits_of, field }
+import ./endings { are_measured, latch_adds_one, padding_latch }
+import ./tables { Link, Table, is_sound }
+import ./writer { closing_size, filled_padding, padding, repeated }
+
+// If any latches lead from this mode to an end code, the text is followed by a way that takes no
+// more of them, as far as there's room. Each whole byte of the container after that has the filler.
+pub spec fn is_ended(
+  tables: [Table],
+  mode: Int,
+  message: [Bool],
+  bit_count: Int,
+  capacity: Int,
+  filler: [u8],
+) -> Bool {
+  opaque
+  every other: List<Link> {
+    if is_way(tables, mode, other) {
+      any way: List<Link> {
+        is_way(tables, mode, way)
+          and way.size <= other.size
+          and has_ending(message, bit_count, way_encoding(tables, mode, way), capacity, filler)
+      }
+    }
+  }
+}
+
+spec fn has_ending(
+  message: [Bool],
+  bit_count: Int,
+  ending: [Bool],
+  capacity: Int,
+  filler: [u8],
+) -> Bool {
+  kept = min(ending.size, message.size - bit_count)
+  start = (bit_count + ending.size + 7) / 8
+  end = capacity / 8
+  0 <= bit_count <= capacity <= message.size
+    and message[bit_count..bit_count + kept] == ending[..kept]
+    and if filler.size > 0 and start < end {
+      message[8 * start..8 * end] == bits_of(repeated(filler, end - start))
+    }
+}
+
+// These are latches that lead from this mode to one with an end code.
+spec fn is_way(tables: [Table], mode: Int, way: [Link]) -> Bool {
+  table = tables.get(mode) else return false
+  link = way.first() else return table.end_code is not none
+  link.kind is :latch and table.links.has(link) and is_way(tables, link.target, way[1..])
+}
+
+// The bits of those latches, and then of the end code.
+spec fn way_encoding(tables: [Table], mode: Int, way: [Link]) -> [Bool] {
+  table = tables.get(mode) else return []
+  if way.first() is some(link) {
+    return field(link.code, table.width) + way_encoding(tables, link.target, way[1..])
+  }
+
+  if table.end_code is some(code) { field(code, table.width) } else { [] }
+}
+
+pub proof fn padding_ends(
+  tables: [Table],
+  mode: Int,
+  message: [Bool],
+  bit_count: Int,
+  capacity: Int,
+  filler: [u8],
+) {
+  require is_sound(tables), 0 <= mode < tables.size, 0 <= bit_count <= capacity <= message.size
+  require message[bit_count..] == filled_padding(tables, mode, bit_count, capacity, filler)
+  claim is_ended(tables, mode, message, bit_count, capacity, filler)
+
+  none_is_shorter(tables, mode)
+  if tables[mode].distance is some(distance) {
+    spec way = way_taken(tables, mode, distance)
+    way_is_taken(tables, mode, distance, 8 * ((capacity + 7) / 8) - bit_count)
+    prove has_ending(message, bit_count, way_encoding(tables, mode, way), capacity, filler)
+  }
+}
+
+// The first `count` latches that padding takes.
+spec fn way_taken(tables: [Table], mode: Int, count: Int) -> [Link] {
+  decreases count
+
+  if count <= 0 { return [] }
+  table = tables.get(mode) else return []
+  latch = padding_latch(tables, table) else return []
+  [latch] + way_taken(tables, latch.target, count - 1)
+}
+
+proof fn way_is_taken(tables: [Table], mode: Int, distance: Size, size: Int) {
+  spec way = way_taken(tables, mode, distance)
+  spec ending = way_encoding(tables, mode, way)
+  spec kept = min(ending.size, max(size, 0))
+
+  require are_measured(tables), 0 <= mode < tables.size, tables[mode].distance == distance
+  decreases distance
+
+  claim is_way(tables, mode, way) and way.size == distance
+  claim closing_size(tables, mode, size) == kept
+  claim padding(tables, mode, size)[..kept] == ending[..kept]
+
+  spec table = tables[mode]
+  prove (distance == 0) == (table.end_code is not none)
+  prove distance == 0 or padding_latch(tables, table) is not none
+  if distance > 0 and padding_latch(tables, table) is some(latch) {
+    way_is_taken(tables, latch.target, distance - 1, size - table.width)
+    prove way[1..] == way_taken(tables, latch.target, distance - 1)
+  }
+}
+
+proof fn none_is_shorter(tables: [Table], mode: Int) {
+  require are_measured(tables), 0 <= mode < tables.size
+  claim every way: List<Link> {
+    if is_way(tables, mode, way) {
+      tables[mode].distance is some(distance) and distance <= way.size
+    }
+  } by {
+    is_no_shorter(tables, mode, way)
+  }
+}
+
+proof fn is_no_shorter(tables: [Table], mode: Int, way: [Link]) {
+  require are_measured(tables), is_way(tables, mode, way)
+  claim tables[mode].distance is some(distance) and distance <= way.size
+
+  if way.first() is some(link) {
+    is_no_shorter(tables, link.target, way[1..])
+    latch_adds_one(tables, mode, link)
+  }
+}
+
+// ## Ties
+
+// Padding only passes over latches that are worse than the one that it takes. So it takes the first
+// of the best, and the first of all if none leads to an end code.
+pub proof fn ties_go_to_the_first(tables: [Table], mode: Size, earlier: Size, taken: Size) {
+  require is_sound(tables), mode < tables.size, earlier < taken < tables[mode].links.size
+  require padding_latch(tables, tables[mode]) == tables[mode].links[taken]
+  require tables[mode].links[earlier].kind is :latch
+  claim any count: Int {
+    ends_within(tables, tables[mode].links[taken].target, count)
+      and not ends_within(tables, tables[mode].links[earlier].target, count)
+  }
+
+  spec passed = tables[mode].links[earlier]
+  spec target = tables[mode].links[taken].target
+  latch_adds_one(tables, mode, passed)
+  if tables[target].distance is some(distance) {
+    distance_is_least(tables, target, distance)
+    distance_is_least(tables, passed.target, distance)
+  }
+}
+
+// At most this many latches lead from the mode to an end code.
+spec fn ends_within(tables: [Table], mode: Int, count: Int) -> Bool {
+  decreases count
+
+  table = tables.get(mode) else return false
+  if table.end_code is not none { return count >= 0 }
+  count > 0 and any link in table.links {
+    link.kind is :latch and ends_within(tables, link.target, count - 1)
+  }
+}
+
+proof fn distance_is_least(tables: [Table], mode: Size, count: Size) {
+  require is_sound(tables), mode < tables.size
+  decreases count
+  claim ends_within(tables, mode, count)
+    == (tables[mode].distance is some(distance) and distance <= count)
+
+  spec table = tables[mode]
+  prove (table.distance == 0) == (table.end_code is not none)
+  if count > 0 {
+    prove every link in table.links {
+      if link.kind is :latch and ends_within(tables, link.target, count - 1) {
+        table.distance is some(distance) and distance <= count
+      }
+    } by {
+      distance_is_least(tables, link.target, count - 1)
+      latch_adds_one(tables, mode, link)
+    }
+
+    if padding_latch(tables, table) is some(latch) {
+      distance_is_least(tables, latch.target, count - 1)
+    }
+  }
+}
