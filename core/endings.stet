@@ -19,17 +19,15 @@ pub fn measure(tables: [Table]) -> List<Size?> {
 
   var distance: Size = 0
   while not frontier.is_empty() {
-    invariant distances.size == tables.size
+    // Every nearer mode is measured, and the frontier has each mode with a way of this size.
     invariant are_real(distances, tables) and are_below(distances, distance)
     invariant every k in 0..distance { has_all_at(distances, k, tables) }
     invariant are_all_at(frontier, distance, tables, distances)
-    invariant frontier.is_empty() or distance + unmeasured(distances) <= tables.size
     decreases unmeasured(distances) + Int(not frontier.is_empty())
 
     spec before = distances
     var next = List<Size>()
     for i, mode in frontier {
-      invariant distances.size == tables.size
       invariant every m, found in distances {
         found == if before[m] is none and frontier[..i].has(Size(m)) { distance } else { before[m] }
       }
@@ -66,7 +64,6 @@ fn latch_sources(tables: [Table]) -> List<List<Size>> {
 
   var sources = List.filled(tables.size, List<Size>())
   for mode, table in tables {
-    invariant sources.size == tables.size
     invariant every target, found in sources {
       every source: Size {
         found.has(source) == (source < mode and has_latch_to(tables[source].links, target))
@@ -75,7 +72,6 @@ fn latch_sources(tables: [Table]) -> List<List<Size>> {
 
     spec before = sources
     for i, link in table.links {
-      invariant sources.size == tables.size
       invariant every target, found in sources {
         every source: Size {
           found.has(source)
@@ -133,12 +129,14 @@ spec fn are_real(distances: [Size?], tables: [Table]) -> Bool {
   }
 }
 
+// No mode that has a way of this size is said to be any further.
 spec fn has_all_at(distances: [Size?], size: Int, tables: [Table]) -> Bool {
   distances.size == tables.size and every mode, table in tables {
     if has_way(table, size, distances) { distances[mode] is some(distance) and distance <= size }
   }
 }
 
+// These are just the modes that have a way of this size.
 spec fn are_all_at(modes: [Size], size: Int, tables: [Table], distances: [Size?]) -> Bool {
   (every mode in modes {
     mode < tables.size and has_way(tables[mode], size, distances)
@@ -181,8 +179,5 @@ pub proof fn latch_adds_one(tables: [Table], mode: Int, link: Link) {
   }
 
   spec distances = tables.map(table => table.distance)
-  if tables[link.target].distance is some(rest) {
-    prove has_way(tables[mode], rest + 1, distances)
-    prove has_all_at(distances, rest + 1, tables)
-  }
+  if tables[link.target].distance is some(rest) { prove has_way(tables[mode], rest + 1, distances) }
 }

@@ -77,9 +77,7 @@ pub proof fn padding_ends(
 
   none_is_shorter(tables, mode)
   if tables[mode].distance is some(distance) {
-    spec way = way_taken(tables, mode, distance)
     way_is_taken(tables, mode, distance, 8 * ((capacity + 7) / 8) - bit_count)
-    prove has_ending(message, bit_count, way_encoding(tables, mode, way), capacity, filler)
   }
 }
 
@@ -107,10 +105,8 @@ proof fn way_is_taken(tables: [Table], mode: Int, distance: Size, size: Int) {
 
   spec table = tables[mode]
   prove (distance == 0) == (table.end_code is not none)
-  prove distance == 0 or padding_latch(tables, table) is not none
   if distance > 0 and padding_latch(tables, table) is some(latch) {
     way_is_taken(tables, latch.target, distance - 1, size - table.width)
-    prove way[1..] == way_taken(tables, latch.target, distance - 1)
   }
 }
 
@@ -151,6 +147,8 @@ pub proof fn ties_go_to_the_first(tables: [Table], mode: Size, earlier: Size, ta
   spec passed = tables[mode].links[earlier]
   spec target = tables[mode].links[taken].target
   latch_adds_one(tables, mode, passed)
+
+  // The count that tells them apart is the distance that's left after the latch that's taken.
   if tables[target].distance is some(distance) {
     distance_is_least(tables, target, distance)
     distance_is_least(tables, passed.target, distance)
