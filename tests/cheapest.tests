@@ -3,7 +3,7 @@
 import mixedmodes { Mode, Scheme, Unencodable, counted, latch, shift }
 import ./drawn { Scale, draw }
 import ./model
-import ./samples { labels, qr }
+import ./samples { labels, qr, upper }
 
 test "a shift suits one character, and a latch suits several" {
   scheme = Scheme(labels())
@@ -60,6 +60,20 @@ test "a character that no path gets past is reported by position" {
   ])
 
   expect one_way.bits_needed("aabba") fails Unencodable { position: 4, reason: :no_path, .. }
+}
+
+test "a mode that no switch leads to is accepted, but no path gets to its characters" {
+  scheme = Scheme([upper(), Mode { name: "digits", width: 4, alphabet: "0123456789" }])
+  expect scheme.encode("AB7") fails Unencodable { position: 2, reason: :no_path, .. }
+  expect scheme.encode("A7?") fails Unencodable { position: 2, reason: :uncovered, .. }
+}
+
+test "a character is a code point, so nothing is normalized and case matters" {
+  scheme = Scheme([Mode { name: "accents", width: 2, alphabet: "e\u{e9}", end_code: 3 }])
+  expect scheme.encode("\u{e9}").bytes == [0x70]
+  expect scheme.encode("\u{e9}e\u{301}") fails problem
+    and problem == Unencodable { character: '\u{301}', position: 2, offset: 3, reason: :uncovered }
+  expect scheme.encode("É") fails Unencodable { position: 0, reason: :uncovered, .. }
 }
 
 test "the first mode only takes full groups, unless it has a shift to itself" {

@@ -1,10 +1,10 @@
 // Reading bits back, whether they're whole, padded, cut short or made up.
 
-import mixedmodes { Damaged, Mode, Scheme, counted }
+import mixedmodes { Damaged, Mode, Scheme, counted, latch, shift }
 import random
 import ./drawn { Scale, draw }
 import ./layout { digits_of }
-import ./samples { bytes_of, counted_utf8, labels, latched_utf8, lone_utf8, qr }
+import ./samples { bytes_of, counted_utf8, from_hex, labels, latched_utf8, lone_utf8, qr, upper }
 
 test "a label with every kind of switch reads back" {
   scheme = Scheme(labels())
@@ -71,6 +71,15 @@ test "asking for more bits than there are is refused" {
   expect Scheme(labels()).decode_bits([0], 10) fails Damaged { position: 8, reason: :truncated }
 }
 
+test "asking for too many bits is refused, even after an end code or another fault" {
+  scheme = Scheme([upper()])
+  expect scheme.decode_bits([0xf8], 8) == ""
+  expect scheme.decode_bits([0xd8], 8) fails Damaged { position: 0, reason: :unknown_word }
+  for hex in ["F8", "D8"] {
+    expect scheme.decode_bits(from_hex(hex), 9) fails Damaged { position: 8, reason: :truncated }
+  }
+}
+
 test "bits that mean nothing are refused" {
   // A header that isn't declared, a group of 1000, and a last digit of 10.
   digits = each("0011 0000", "0001 0000000011 1111101000", "0001 0000000001 1010")
@@ -91,6 +100,12 @@ test "damage is described with its position" {
 
 test "an empty counted segment has no characters" {
   expect Scheme(labels()).decode(bytes_of("11110 000 00001 111")) == "B"
+}
+
+test "a path that isn't the cheapest is read, though it's never written" {
+  scheme = Scheme([Mode { ..upper(), switches: [latch(28, to: "upper"), shift(29, to: "upper")] }])
+  expect scheme.decode(from_hex("E7 40 1F")) == "AB"
+  expect scheme.encode("AB").bytes == from_hex("00 7E")
 }
 
 // This takes the decoder as the meaning of the modes, so it shares nothing with the planner.

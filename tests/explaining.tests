@@ -1,7 +1,7 @@
 // The segments that are reported, and that they're the ones in the bits.
 
 import json
-import mixedmodes { Encoded, Scheme, Segment }
+import mixedmodes { Encoded, Mode, Scheme, Segment }
 import ./drawn { Scale, draw }
 import ./model
 import ./samples { every_character, labels, qr }
@@ -29,6 +29,14 @@ test "a character that can't be printed doesn't break the table" {
      0  byte  counted           12         16  "a\\n"
     28 bits + 4 of padding = 32
     """
+}
+
+test "a mode's name is exact in a segment, and safe to print in the table" {
+  encoded = Scheme([Mode { name: "a\nb", width: 1, alphabet: "x", end_code: 1 }]).encode("x")
+  expect encoded.segments.map(segment => segment.mode) == ["a\nb"]
+
+  table = encoded.explain()
+  expect table.lines().size == 3 and table.lines()[1].words().get(1) == "a\u{fffd}b"
 }
 
 test "the bits up to the end of each segment decode to the text up to there" (seed: u64) {

@@ -4,14 +4,12 @@ import mixedmodes { Encoded, Mode, Scheme, TooLong, latch, utf8_mode }
 import ./drawn { Scale, draw }
 import ./layout { digits_of }
 import ./model
-import ./samples { from_hex, labels, lone_utf8, qr }
+import ./samples { from_hex, labels, lone_utf8, qr, upper }
 
 // A QR code's modes, with its bytes in UTF-8.
 fn qr_scheme() -> Scheme { Scheme(qr()[..3] + [utf8_mode("byte")]) }
 
-fn upper() -> Scheme {
-  Scheme([Mode { name: "upper", width: 5, alphabet: "ABCDEFGHIJKLMNOPQRSTUVWXYZ ", end_code: 31 }])
-}
+fn capitals() -> Scheme { Scheme([upper()]) }
 
 // Returns a container's bytes in hex, and checks that they read back.
 pub fn filled(scheme: Scheme, text: Str, capacity: Size, filler: Str) -> Text {
@@ -52,34 +50,34 @@ test "a filler needs no room" {
     bits_needed: 74,
   }
 
-  expect filled(upper(), "", 0, "FF") == ""
+  expect filled(capitals(), "", 0, "FF") == ""
 }
 
 test "a filler is repeated, or cut off" {
-  expect filled(upper(), "AB", 40, "FF") == "00 7E FF FF FF"
-  expect filled(upper(), "AB", 40, "DE AD BE EF") == "00 7E DE AD BE"
+  expect filled(capitals(), "AB", 40, "FF") == "00 7E FF FF FF"
+  expect filled(capitals(), "AB", 40, "DE AD BE EF") == "00 7E DE AD BE"
 }
 
 test "a filler waits for an end code that crosses into the next byte" {
-  expect filled(upper(), "ABC", 40, "DE AD BE EF") == "00 45 F0 DE AD"
-  expect filled(upper(), "ABC", 40, "FF") == "00 45 F0 FF FF"
-  expect filled(upper(), "ABC", 24, "DE AD BE EF") == "00 45 F0"
+  expect filled(capitals(), "ABC", 40, "DE AD BE EF") == "00 45 F0 DE AD"
+  expect filled(capitals(), "ABC", 40, "FF") == "00 45 F0 FF FF"
+  expect filled(capitals(), "ABC", 24, "DE AD BE EF") == "00 45 F0"
 
   // The text takes 21 bits, so the second zero byte has the last bit of the end code.
   expect filled(qr_scheme(), "00", 48, "EC 11") == "10 08 00 00 EC 11"
 
   // Without the wait, these would have been the bytes.
-  expect upper().decode(from_hex("00 45 DE AD BE")) fails _
+  expect capitals().decode(from_hex("00 45 DE AD BE")) fails _
 }
 
 test "a filler waits for an end code that has a byte to itself" {
-  expect filled(upper(), "ABCDEFGH", 48, "07") == "00 44 32 14 C7 F8"
-  expect filled(upper(), "ABCDEFGH", 56, "07") == "00 44 32 14 C7 F8 07"
+  expect filled(capitals(), "ABCDEFGH", 48, "07") == "00 44 32 14 C7 F8"
+  expect filled(capitals(), "ABCDEFGH", 56, "07") == "00 44 32 14 C7 F8 07"
   expect filled(qr_scheme(), "", 32, "EC 11") == "00 EC 11 EC"
   expect filled(Scheme(lone_utf8()), "hi", 40, "21") == "68 69 FF 21 21"
 
   // Without the wait, these would have been the bytes.
-  expect upper().decode(from_hex("00 44 32 14 C7 07")) == "ABCDEFGHA"
+  expect capitals().decode(from_hex("00 44 32 14 C7 07")) == "ABCDEFGHA"
 }
 
 test "a filler waits for all of a wide end code, even if it's zeros" {

@@ -1,11 +1,11 @@
 // Which latches the padding takes.
 
-import mixedmodes { Mode, Scheme, Switch, counted, latch, shift }
+import mixedmodes { Mode, Scheme, Switch, counted, latch, shift, utf8_mode }
 import ./drawn { maze }
 import ./fillers { filled }
 import ./layout { digits_of }
 import ./model
-import ./samples { tags }
+import ./samples { tags, upper }
 
 // From "a", "b" is a longer way to an end code than "c" or "d".
 fn fork(switches: [Switch]) -> List<Mode> {
@@ -42,6 +42,17 @@ test "latches are counted, not bits" {
 test "shifts and counts are never padding" {
   modes = fork([shift(7, to: "d"), counted(6, to: "c", count_width: 4), latch(5, to: "b")])
   expect filled(Scheme(modes), "y", 32, "AA") == "15 9E AA AA"
+}
+
+test "padding can latch through a UTF-8 mode, and be cut off there" {
+  scheme = Scheme([
+    Mode { ..upper(), switches: [latch(28, to: "bytes")], end_code: none },
+    utf8_mode("bytes", switches: [latch(254, to: "end")]),
+    Mode { name: "end", width: 3, end_code: 5 },
+  ])
+
+  expect filled(scheme, "AB", 52, "EC 11") == "00 79 FD 40 EC 11 00"
+  expect filled(scheme, "AB", 20, "EC 11") == "00 79 FD"
 }
 
 test "where no latches lead to an end code, padding takes each mode's first" {

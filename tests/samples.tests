@@ -21,6 +21,11 @@ pub fn qr(count_widths: [Int; 3] = [10, 9, 8]) -> List<Mode> {
   ]
 }
 
+// Capitals and a space, with an end code and no switches.
+pub fn upper() -> Mode {
+  Mode { name: "upper", width: 5, alphabet: "ABCDEFGHIJKLMNOPQRSTUVWXYZ ", end_code: 31 }
+}
+
 // Has every kind of switch. The way from lower to upper is through digits, and only upper has an
 // end code.
 pub fn labels() -> List<Mode> {

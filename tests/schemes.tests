@@ -1,9 +1,13 @@
 // Which sets of modes are accepted, and what's said of those that aren't.
 
-import mixedmodes { Mode, ModeProblem, Scheme, SchemeError, counted, latch, shift, utf8_mode }
+import mixedmodes {
+  Code, FieldWidth, GroupSize, Mode, ModeProblem, Scheme, SchemeError, counted, latch, shift,
+  utf8_mode,
+}
 import random
 import ./drawn { Scale, draw }
 import ./layout { codes }
+import ./samples { upper }
 
 fn digits() -> Mode {
   Mode { name: "digits", width: 4, alphabet: "0123456789", end_code: 15 }
@@ -76,6 +80,12 @@ test "a mode that a message can stop in needs a way to pad" {
   expect Scheme([Mode { ..digits(), end_code: none, switches: [latch(15, to: "digits")] }]) succeeds
 }
 
+test "a latch's target needs a way to pad, even if no message could take that latch" {
+  island = Mode { name: "island", width: 1, switches: [latch(0, to: "digits")] }
+  expect refusal([upper(), Mode { ..digits(), end_code: none }, island])
+    == `mode "digits" needs an end code or a latch, or its padding would be read as characters`
+}
+
 test "a UTF-8 mode's codes can only be the bytes that UTF-8 never uses" {
   code = each(0..256)
   mode = each(
@@ -115,6 +125,19 @@ test "a UTF-8 mode has no alphabet, no other width and no larger groups" {
 
   expect refusal([mode])
     == `mode "bytes" is UTF-8, so it needs a width of 8, no alphabet and a group size of 1`
+}
+
+test "a number can be checked before it's put in a mode or used as a capacity" {
+  for refused in [0, 63] {
+    expect FieldWidth.of(refused) is none and GroupSize.of(refused) is none
+  }
+
+  for good in [1, 62] {
+    expect FieldWidth.of(good) == good and GroupSize.of(good) == good
+  }
+
+  expect Code.of(-1) is none and Size.of(-1) is none
+  expect Code.of(0) == 0 and Size.of(0) == 0
 }
 
 // ## Drawn modes, good and bad
