@@ -6,6 +6,7 @@ import ./core/bits
 import ./core/faithful
 import ./core/fewest_latches
 import ./core/modes
+import ./core/padding
 import ./core/planner { Path }
 import ./core/reader
 import ./core/round_trip
@@ -113,8 +114,8 @@ pub data Encoded {
 
 // Returns a table of the segments for a person to read, and then a line of totals.
 pub fn Encoded.explain(self) -> Text {
-  padding = @capacity - @bit_count
-  "{segments.format(@segments)}{@bit_count.with_noun("bit")} + {padding} of padding = {@capacity}"
+  totals = "{@bit_count.with_noun("bit")} + {@capacity - @bit_count} of padding = {@capacity}"
+  segments.format(@segments) + totals
 }
 
 // Writes a text in the fewest bits, and pads those to a whole number of bytes.
@@ -192,10 +193,10 @@ fn Scheme.fill(self, text: [Char], path: Path, capacity: Size, filler: [u8]) -> 
   claim result.bytes.size == capacity.ceil_div(8)
 
   proof round_trip.path_reads_back(@tables, text, path.steps, [], [])
-  bytes = writer.write(@tables, text, path.steps, capacity, filler)
+  last_mode = steps.last_mode(path.steps)
+  bytes = padding.pad(writer.write(@tables, text, path.steps), @tables, last_mode, capacity, filler)
   proof round_trip.reads_back(@tables, text, path.steps, capacity, filler, bytes)
   described = segments.of_path(@tables, text, path.steps)
-  spec last_mode = steps.mode_after(path.steps, path.steps.size)
   proof segments.add_up(@tables, described, text, bits.bits_of(bytes)[..path.cost], last_mode)
   proof fewest_latches.padding_ends(
     @tables,
@@ -325,7 +326,7 @@ spec fn Scheme.is_explained(self, encoded: Encoded, text: [Char], filler: [u8]) 
   0 <= encoded.bit_count <= message.size and any mode in 0..@tables.size {
     segments.account_for(@tables, encoded.segments, text, message[..encoded.bit_count], mode)
       and message[encoded.bit_count..]
-        == writer.filled_padding(@tables, mode, encoded.bit_count, encoded.capacity, filler)
+        == padding.filled_padding(@tables, mode, encoded.bit_count, encoded.capacity, filler)
       and fewest_latches.is_ended(
         @tables, mode, message, encoded.bit_count, encoded.capacity, filler,
       )

@@ -87,17 +87,6 @@ fn latch_sources(tables: [Table]) -> List<List<Size>> {
   sources
 }
 
-// Returns the latch that padding takes from a mode with no end code. It's the first that gets
-// nearer to one or, if no latches lead to one, the first of all.
-pub fn padding_latch(tables: [Table], table: Table) -> Link? {
-  distance = table.distance else return table.first_latch()
-  table.links.first_where(
-    link => link.kind is :latch
-      and tables.get(link.target) is some(target)
-      and target.distance == distance - 1
-  )
-}
-
 // ## What the claims are written in
 
 pub spec fn are_measured(tables: [Table]) -> Bool {
@@ -164,11 +153,6 @@ pub spec fn have_targets(tables: [Table]) -> Bool {
   every table in tables {
     every link in table.links { link.target < tables.size }
   }
-}
-
-pub proof fn latch_is_found(tables: [Table], mode: Size) {
-  require are_measured(tables), mode < tables.size, tables[mode].can_pad()
-  claim tables[mode].end_code is not none or padding_latch(tables, tables[mode]) is not none
 }
 
 pub proof fn latch_adds_one(tables: [Table], mode: Int, link: Link) {

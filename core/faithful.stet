@@ -9,19 +9,19 @@ import ./tables { Table, is_sound }
 import ./utf8
 import ./writer { path_encoding, run_encoding, step_encoding }
 
-// The message is the bits of some path that spells the text, and then an ending.
+// The message is the bits of some path that spells the text, and then no more text.
 pub spec fn is_writing_of(tables: [Table], text: [Char], message: [Bool]) -> Bool {
   any walk: Walk {
     written = path_encoding(tables, text, walk.steps)
     spells(tables, text, walk.steps)
       and written.is_prefix_of(message)
       and tables.get(mode_after(walk.steps, walk.steps.size)) is some(table)
-      and is_ending(table, message[written.size..])
+      and has_no_more_text(table, message[written.size..])
   }
 }
 
-// It's part of a word of padding, or else the end code and then anything.
-spec fn is_ending(table: Table, rest: [Bool]) -> Bool {
+// What's left is part of a word of padding, or else the end code and then anything.
+spec fn has_no_more_text(table: Table, rest: [Bool]) -> Bool {
   could_be_padding(table, rest)
     or (table.end_code is some(code) and field(code, table.width).is_prefix_of(rest))
 }
@@ -47,7 +47,7 @@ pub proof fn writes_back(tables: [Table], text: [Char], done: [Step], rest: [Boo
   } else {
     spec walk = Walk { steps: done }
     if rest.size >= tables[mode].width { bits.field_undoes_number(rest[..tables[mode].width]) }
-    prove is_ending(tables[mode], rest)
+    prove has_no_more_text(tables[mode], rest)
     prove spells(tables, text, walk.steps)
   }
 }

@@ -3,9 +3,9 @@
 // Nothing here is compiled.
 
 import ./bits { bits_of, field }
-import ./endings { are_measured, latch_adds_one, padding_latch }
+import ./endings { are_measured, latch_adds_one }
+import ./padding { cut, ending, filled_padding, next_latch, repeated }
 import ./tables { Link, Table, is_sound }
-import ./writer { closing_size, filled_padding, padding, repeated }
 
 // If any latches lead from this mode to an end code, the text is followed by a way that takes no
 // more of them, as far as there's room. Each whole byte of the container after that has the filler.
@@ -29,18 +29,20 @@ pub spec fn is_ended(
   }
 }
 
+// After its text, the message has as much of this ending as fits, and the filler in its spare
+// bytes.
 spec fn has_ending(
   message: [Bool],
   bit_count: Int,
-  ending: [Bool],
+  whole: [Bool],
   capacity: Int,
   filler: [u8],
 ) -> Bool {
-  kept = min(ending.size, message.size - bit_count)
-  start = (bit_count + ending.size + 7) / 8
+  kept = min(whole.size, message.size - bit_count)
+  start = (bit_count + whole.size + 7) / 8
   end = capacity / 8
   0 <= bit_count <= capacity <= message.size
-    and message[bit_count..bit_count + kept] == ending[..kept]
+    and message[bit_count..bit_count + kept] == whole[..kept]
     and if filler.size > 0 and start < end {
       message[8 * start..8 * end] == bits_of(repeated(filler, end - start))
     }
@@ -87,26 +89,23 @@ spec fn way_taken(tables: [Table], mode: Int, count: Int) -> [Link] {
 
   if count <= 0 { return [] }
   table = tables.get(mode) else return []
-  latch = padding_latch(tables, table) else return []
+  latch = next_latch(tables, table) else return []
   [latch] + way_taken(tables, latch.target, count - 1)
 }
 
-proof fn way_is_taken(tables: [Table], mode: Int, distance: Size, size: Int) {
+proof fn way_is_taken(tables: [Table], mode: Int, distance: Size, room: Int) {
   spec way = way_taken(tables, mode, distance)
-  spec ending = way_encoding(tables, mode, way)
-  spec kept = min(ending.size, max(size, 0))
 
   require are_measured(tables), 0 <= mode < tables.size, tables[mode].distance == distance
   decreases distance
 
   claim is_way(tables, mode, way) and way.size == distance
-  claim closing_size(tables, mode, size) == kept
-  claim padding(tables, mode, size)[..kept] == ending[..kept]
+  claim ending(tables, mode, room) == cut(way_encoding(tables, mode, way), room)
 
   spec table = tables[mode]
   prove (distance == 0) == (table.end_code is not none)
-  if distance > 0 and padding_latch(tables, table) is some(latch) {
-    way_is_taken(tables, latch.target, distance - 1, size - table.width)
+  if distance > 0 and next_latch(tables, table) is some(latch) {
+    way_is_taken(tables, latch.target, distance - 1, room - table.width)
   }
 }
 
@@ -137,7 +136,7 @@ proof fn is_no_shorter(tables: [Table], mode: Int, way: [Link]) {
 // of the best, and the first of all if none leads to an end code.
 pub proof fn ties_go_to_the_first(tables: [Table], mode: Size, earlier: Size, taken: Size) {
   require is_sound(tables), mode < tables.size, earlier < taken < tables[mode].links.size
-  require padding_latch(tables, tables[mode]) == tables[mode].links[taken]
+  require next_latch(tables, tables[mode]) == tables[mode].links[taken]
   require tables[mode].links[earlier].kind is :latch
   claim any count: Int {
     ends_within(tables, tables[mode].links[taken].target, count)
@@ -184,7 +183,7 @@ proof fn distance_is_least(tables: [Table], mode: Size, count: Size) {
       latch_adds_one(tables, mode, link)
     }
 
-    if padding_latch(tables, table) is some(latch) {
+    if next_latch(tables, table) is some(latch) {
       distance_is_least(tables, latch.target, count - 1)
     }
   }

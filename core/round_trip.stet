@@ -2,15 +2,13 @@
 // Nothing here is compiled.
 
 import ./bits { bits_of, field, number_of }
-import ./endings { padding_latch }
 import ./groups
+import ./padding { ending, filled_padding, latch_is_found, next_latch }
 import ./reader { character_meaning, link_for, meaning, run_meaning }
 import ./steps { Step, is_path, mode_after, path_bits, position_after, spells }
 import ./tables { Link, Table, is_sound }
 import ./utf8
-import ./writer {
-  closing_size, filled_padding, padding, path_encoding, run_encoding, step_encoding,
-}
+import ./writer { path_encoding, run_encoding, step_encoding }
 
 // The bytes mean this text if they're cut off anywhere from `bit_count` bits on.
 pub spec fn holds_text(tables: [Table], bytes: [u8], bit_count: Int, text: [Char]) -> Bool {
@@ -174,10 +172,9 @@ proof fn link_is_found(table: Table, link: Link) {
 
 // ## The padding
 
-// These bits are the padding until its end code is complete, and then anything.
-spec fn begins_as_padding(tables: [Table], mode: Int, rest: [Bool]) -> Bool {
-  size = closing_size(tables, mode, rest.size)
-  rest[..size] == padding(tables, mode, rest.size)[..size]
+// These bits are as much of the ending as fits, and then anything.
+spec fn begins_with_ending(tables: [Table], mode: Int, rest: [Bool]) -> Bool {
+  ending(tables, mode, rest.size).is_prefix_of(rest)
 }
 
 proof fn filler_comes_last(
@@ -188,22 +185,22 @@ proof fn filler_comes_last(
   filler: [u8],
 ) {
   require 0 <= bit_count <= capacity
-  claim begins_as_padding(tables, mode, filled_padding(tables, mode, bit_count, capacity, filler))
+  claim begins_with_ending(tables, mode, filled_padding(tables, mode, bit_count, capacity, filler))
 }
 
 proof fn padding_means_nothing(tables: [Table], mode: Size, rest: [Bool], kept: Int) {
   require is_sound(tables), mode < tables.size, tables[mode].can_pad()
-  require begins_as_padding(tables, mode, rest), 0 <= kept <= rest.size
+  require begins_with_ending(tables, mode, rest), 0 <= kept <= rest.size
   decreases rest.size
   claim meaning(tables, mode, rest[..kept]) == []
 
   spec table = tables[mode]
   spec size = min(kept, table.width)
-  endings.latch_is_found(tables, mode)
+  latch_is_found(tables, mode)
   if table.end_code is some(code) {
     bits.number_undoes_field(code, table.width, size)
     prove rest[..size] == field(code, table.width)[..size]
-  } else if padding_latch(tables, table) is some(latch) {
+  } else if next_latch(tables, table) is some(latch) {
     link_is_found(table, latch)
     bits.number_undoes_field(latch.code, table.width, size)
     prove rest[..size] == field(latch.code, table.width)[..size]

@@ -14,6 +14,13 @@ pub fn Step.next_mode(self) -> Size {
   if @link is some(link) and link.kind is :latch { link.target } else { @mode }
 }
 
+// The mode that a message stops in, and so is padded from.
+pub fn last_mode(path: [Step]) -> Size {
+  claim result == mode_after(path, path.size)
+
+  if path.last() is some(step) { step.next_mode() } else { 0 }
+}
+
 pub fn Step.cost(self, tables: [Table], ruler: Ruler) -> Int {
   proved require @is_declared(tables, ruler.text), @end <= ruler.text.size
   claim never panics
