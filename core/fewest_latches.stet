@@ -138,53 +138,17 @@ pub proof fn ties_go_to_the_first(tables: [Table], mode: Size, earlier: Size, ta
   require is_sound(tables), mode < tables.size, earlier < taken < tables[mode].links.size
   require next_latch(tables, tables[mode]) == tables[mode].links[taken]
   require tables[mode].links[earlier].kind is :latch
-  claim any count: Int {
-    ends_within(tables, tables[mode].links[taken].target, count)
-      and not ends_within(tables, tables[mode].links[earlier].target, count)
+  claim any way: List<Link> {
+    is_way(tables, tables[mode].links[taken].target, way) and every other: List<Link> {
+      if is_way(tables, tables[mode].links[earlier].target, other) { other.size > way.size }
+    }
   }
 
   spec passed = tables[mode].links[earlier]
   spec target = tables[mode].links[taken].target
   latch_adds_one(tables, mode, passed)
+  none_is_shorter(tables, passed.target)
 
-  // The count that tells them apart is the distance that's left after the latch that's taken.
-  if tables[target].distance is some(distance) {
-    distance_is_least(tables, target, distance)
-    distance_is_least(tables, passed.target, distance)
-  }
-}
-
-// At most this many latches lead from the mode to an end code.
-spec fn ends_within(tables: [Table], mode: Int, count: Int) -> Bool {
-  decreases count
-
-  table = tables.get(mode) else return false
-  if table.end_code is not none { return count >= 0 }
-  count > 0 and any link in table.links {
-    link.kind is :latch and ends_within(tables, link.target, count - 1)
-  }
-}
-
-proof fn distance_is_least(tables: [Table], mode: Size, count: Size) {
-  require is_sound(tables), mode < tables.size
-  decreases count
-  claim ends_within(tables, mode, count)
-    == (tables[mode].distance is some(distance) and distance <= count)
-
-  spec table = tables[mode]
-  prove (table.distance == 0) == (table.end_code is not none)
-  if count > 0 {
-    prove every link in table.links {
-      if link.kind is :latch and ends_within(tables, link.target, count - 1) {
-        table.distance is some(distance) and distance <= count
-      }
-    } by {
-      distance_is_least(tables, link.target, count - 1)
-      latch_adds_one(tables, mode, link)
-    }
-
-    if next_latch(tables, table) is some(latch) {
-      distance_is_least(tables, latch.target, count - 1)
-    }
-  }
+  // The way that beats them all is the one that padding goes on to take.
+  if tables[target].distance is some(distance) { way_is_taken(tables, target, distance, 0) }
 }
