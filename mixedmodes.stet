@@ -123,10 +123,8 @@ pub fn Scheme.encode(self, text: Str) -> Encoded fails Unencodable {
   claim never panics except [planner.too_many_bits]
   claim terminates
   claim if succeeds { @holds_text(result, text) }
-  claim if succeeds {
-    @is_explained(result, text.char_list(), filler: []) and result.adds_up(text.char_list())
-  }
-
+  claim if succeeds { @is_explained(result, text.char_list()) }
+  claim if succeeds { @is_padded(result, text.char_list(), filler: []) }
   claim if succeeds { @is_fewest(text.char_list(), result.bit_count) }
   claim if fails problem { @is_fair_refusal(text.char_list(), problem) }
   claim if succeeds { result.bytes.size == result.bit_count.ceil_div(8) }
@@ -134,7 +132,7 @@ pub fn Scheme.encode(self, text: Str) -> Encoded fails Unencodable {
 
   characters = text.char_list()
   path = @cheapest_path(characters)
-  @fill(characters, path, path.cost.round_up(8), filler: [])
+  @write_message(characters, path, path.cost.round_up(8), filler: [])
 }
 
 // The text takes more bits than any of the containers has.
@@ -154,10 +152,8 @@ pub fn Scheme.encode_to_fit(self, text: Str, capacities: [Size], filler: [u8] = 
   claim never panics except [planner.too_many_bits]
   claim terminates
   claim if succeeds { @holds_text(result, text) }
-  claim if succeeds {
-    @is_explained(result, text.char_list(), filler) and result.adds_up(text.char_list())
-  }
-
+  claim if succeeds { @is_explained(result, text.char_list()) }
+  claim if succeeds { @is_padded(result, text.char_list(), filler) }
   claim if succeeds { @is_fewest(text.char_list(), result.bit_count) }
   claim if fails Unencodable(problem) { @is_fair_refusal(text.char_list(), problem) }
 
@@ -179,16 +175,17 @@ pub fn Scheme.encode_to_fit(self, text: Str, capacities: [Size], filler: [u8] = 
   path = @cheapest_path(characters)
   capacity = capacities.filter(size => size >= path.cost).min()
     else fail TooLong { bits_needed: path.cost }
-  @fill(characters, path, capacity, filler)
+  @write_message(characters, path, capacity, filler)
 }
 
-fn Scheme.fill(self, text: [Char], path: Path, capacity: Size, filler: [u8]) -> Encoded {
+// Writes a path, pads it to the capacity and describes its segments.
+fn Scheme.write_message(self, text: [Char], path: Path, capacity: Size, filler: [u8]) -> Encoded {
   proved require path.cost <= capacity
   proved require spells(@tables, text, path.steps),
     path.cost == path_bits(@tables, text, path.steps)
   claim never panics
   claim round_trip.holds_text(@tables, result.bytes, result.bit_count, text)
-  claim @is_explained(result, text, filler) and result.adds_up(text)
+  claim @is_explained(result, text) and @is_padded(result, text, filler)
   claim result.bit_count == path.cost and result.capacity == capacity
   claim result.bytes.size == capacity.ceil_div(8)
 
@@ -198,7 +195,7 @@ fn Scheme.fill(self, text: [Char], path: Path, capacity: Size, filler: [u8]) -> 
   proof round_trip.reads_back(@tables, text, path.steps, capacity, filler, bytes)
   described = segments.of_path(@tables, text, path.steps)
   proof segments.add_up(@tables, described, text, bits.bits_of(bytes)[..path.cost], last_mode)
-  proof fewest_latches.padding_ends(
+  proof fewest_latches.ending_is_shortest(
     @tables,
     last_mode,
     bits.bits_of(bytes),
@@ -319,18 +316,30 @@ spec fn Scheme.holds_text(self, encoded: Encoded, text: Str) -> Bool {
     }
 }
 
-// The bytes are the bits that the segments describe, and then the padding for the last mode, with
-// the filler in its spare bytes. That padding takes the fewest latches to an end code.
-spec fn Scheme.is_explained(self, encoded: Encoded, text: [Char], filler: [u8]) -> Bool {
+// The segments are a true account of the bits before the padding, and they add up.
+spec fn Scheme.is_explained(self, encoded: Encoded, text: [Char]) -> Bool {
+  encoded.adds_up(text) and any mode in 0..@tables.size { @stops_in(encoded, text, mode) }
+}
+
+// After the text comes the padding for the mode that it stops in, with the filler in the spare
+// bytes. That padding takes the fewest latches to an end code.
+spec fn Scheme.is_padded(self, encoded: Encoded, text: [Char], filler: [u8]) -> Bool {
   message = bits.bits_of(encoded.bytes)
-  0 <= encoded.bit_count <= message.size and any mode in 0..@tables.size {
-    segments.account_for(@tables, encoded.segments, text, message[..encoded.bit_count], mode)
+  any mode in 0..@tables.size {
+    @stops_in(encoded, text, mode)
       and message[encoded.bit_count..]
         == padding.filled_padding(@tables, mode, encoded.bit_count, encoded.capacity, filler)
-      and fewest_latches.is_ended(
+      and fewest_latches.has_shortest_ending(
         @tables, mode, message, encoded.bit_count, encoded.capacity, filler,
       )
   }
+}
+
+// The segments describe the bits before the padding, and leave the message in this mode.
+spec fn Scheme.stops_in(self, encoded: Encoded, text: [Char], mode: Int) -> Bool {
+  message = bits.bits_of(encoded.bytes)
+  0 <= encoded.bit_count <= message.size
+    and segments.account_for(@tables, encoded.segments, text, message[..encoded.bit_count], mode)
 }
 
 // The segments spell the text, and their bits come to the total.

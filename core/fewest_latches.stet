@@ -9,7 +9,7 @@ import ./tables { Link, Table, is_sound }
 
 // If any latches lead from this mode to an end code, the text is followed by a way that takes no
 // more of them, as far as there's room. Each whole byte of the container after that has the filler.
-pub spec fn is_ended(
+pub spec fn has_shortest_ending(
   tables: [Table],
   mode: Int,
   message: [Bool],
@@ -65,7 +65,7 @@ spec fn way_encoding(tables: [Table], mode: Int, way: [Link]) -> [Bool] {
   if table.end_code is some(code) { field(code, table.width) } else { [] }
 }
 
-pub proof fn padding_ends(
+pub proof fn ending_is_shortest(
   tables: [Table],
   mode: Int,
   message: [Bool],
@@ -75,7 +75,7 @@ pub proof fn padding_ends(
 ) {
   require is_sound(tables), 0 <= mode < tables.size, 0 <= bit_count <= capacity <= message.size
   require message[bit_count..] == filled_padding(tables, mode, bit_count, capacity, filler)
-  claim is_ended(tables, mode, message, bit_count, capacity, filler)
+  claim has_shortest_ending(tables, mode, message, bit_count, capacity, filler)
 
   none_is_shorter(tables, mode)
   if tables[mode].distance is some(distance) {

@@ -78,14 +78,14 @@ pub spec fn character_for(bytes: [u8]) -> Char? {
 }
 
 // The bytes, and then as many as they need to be a character, if they can be one.
-spec fn filled(bytes: [u8]) -> [u8] {
+spec fn completed(bytes: [u8]) -> [u8] {
   lead = bytes.first() else return [0]
-  filler: u8 = if lead is 0xe0 | 0xf0 { 0xbf } else { 0x80 }
-  (bytes + [filler, filler, filler])[..max(bytes.size, utf8_width(lead))]
+  next: u8 = if lead is 0xe0 | 0xf0 { 0xbf } else { 0x80 }
+  (bytes + [next, next, next])[..max(bytes.size, utf8_width(lead))]
 }
 
 proof fn can_be_finished(bytes: [u8]) {
-  claim if character_for(filled(bytes)) is not none { begins_character(bytes) }
+  claim if character_for(completed(bytes)) is not none { begins_character(bytes) }
 }
 
 pub proof fn offsets_measure(text: [Char], start: Int, end: Int) {
