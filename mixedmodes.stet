@@ -3,6 +3,7 @@
 pub module
 
 import ./core/bits
+import ./core/distances
 import ./core/faithful
 import ./core/fewest_latches
 import ./core/modes
@@ -47,8 +48,12 @@ pub fn counted(code: Code, to: Str, count_width: FieldWidth) -> Switch {
 }
 
 // A set of modes that has been checked. Make it once, and use it for any number of texts.
-pub type Scheme { tables: List<Table> }
-  claim tables.is_sound(@tables)
+pub type Scheme {
+  tables: List<Table>,
+  // For each mode, the fewest latches that lead to an end code, or none if no latches do.
+  distances: List<Size?>,
+}
+  claim tables.is_sound(@tables) and distances.are_distances(@distances, @tables)
 
 // A message starts in the first of the modes. This fails if they could be read in two ways, or
 // leave no way to pad a message.
@@ -66,7 +71,8 @@ pub fn Scheme.new(declared: [Mode]) -> Scheme fails SchemeError {
   claim if succeeds { tables.stand_for(result.tables, declared) }
   claim if succeeds and modes.reach_utf8(declared) { result.takes_any_text() }
 
-  Scheme { tables: tables.compile(declared) }
+  compiled = tables.compile(declared)
+  Scheme { distances: distances.measure(compiled), tables: compiled }
 }
 
 // A character that the modes can't write. Its position counts characters, and its offset counts the
@@ -191,12 +197,14 @@ fn Scheme.write_message(self, text: [Char], path: Path, capacity: Size, filler: 
 
   proof round_trip.path_reads_back(@tables, text, path.steps, [], [])
   last_mode = steps.last_mode(path.steps)
-  bytes = padding.pad(writer.write(@tables, text, path.steps), @tables, last_mode, capacity, filler)
-  proof round_trip.reads_back(@tables, text, path.steps, capacity, filler, bytes)
+  unpadded = writer.write(@tables, text, path.steps)
+  bytes = padding.pad(unpadded, @tables, @distances, last_mode, capacity, filler)
+  proof round_trip.reads_back(@tables, @distances, text, path.steps, capacity, filler, bytes)
   described = segments.of_path(@tables, text, path.steps)
   proof segments.add_up(@tables, described, text, bits.bits_of(bytes)[..path.cost], last_mode)
   proof fewest_latches.ending_is_shortest(
     @tables,
+    @distances,
     last_mode,
     bits.bits_of(bytes),
     path.cost,
@@ -327,10 +335,11 @@ spec fn Scheme.is_padded(self, encoded: Encoded, text: [Char], filler: [u8]) -> 
   message = bits.bits_of(encoded.bytes)
   any mode in 0..@tables.size {
     @stops_in(encoded, text, mode)
-      and message[encoded.bit_count..]
-        == padding.filled_padding(@tables, mode, encoded.bit_count, encoded.capacity, filler)
+      and message[encoded.bit_count..] == padding.filled_padding(
+        @tables, @distances, mode, encoded.bit_count, encoded.capacity, filler,
+      )
       and fewest_latches.has_shortest_ending(
-        @tables, mode, message, encoded.bit_count, encoded.capacity, filler,
+        @tables, @distances, mode, message, encoded.bit_count, encoded.capacity, filler,
       )
   }
 }

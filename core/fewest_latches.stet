@@ -3,7 +3,7 @@
 // Nothing here is compiled.
 
 import ./bits { bits_of, field }
-import ./endings { are_measured, latch_adds_one }
+import ./distances { are_distances, latch_adds_one }
 import ./padding { cut, ending, filled_padding, next_latch, repeated }
 import ./tables { Link, Table, is_sound }
 
@@ -11,6 +11,7 @@ import ./tables { Link, Table, is_sound }
 // more of them, as far as there's room. Each whole byte of the container after that has the filler.
 pub spec fn has_shortest_ending(
   tables: [Table],
+  distances: [Size?],
   mode: Int,
   message: [Bool],
   bit_count: Int,
@@ -67,66 +68,66 @@ spec fn way_encoding(tables: [Table], mode: Int, way: [Link]) -> [Bool] {
 
 pub proof fn ending_is_shortest(
   tables: [Table],
+  distances: [Size?],
   mode: Int,
   message: [Bool],
   bit_count: Int,
   capacity: Int,
   filler: [u8],
 ) {
-  require is_sound(tables), 0 <= mode < tables.size, 0 <= bit_count <= capacity <= message.size
-  require message[bit_count..] == filled_padding(tables, mode, bit_count, capacity, filler)
-  claim has_shortest_ending(tables, mode, message, bit_count, capacity, filler)
+  require is_sound(tables), are_distances(distances, tables)
+  require 0 <= mode < tables.size, 0 <= bit_count <= capacity <= message.size
+  require message[bit_count..]
+    == filled_padding(tables, distances, mode, bit_count, capacity, filler)
+  claim has_shortest_ending(tables, distances, mode, message, bit_count, capacity, filler)
 
-  none_is_shorter(tables, mode)
-  if tables[mode].distance is some(distance) {
-    way_is_taken(tables, mode, distance, 8 * ((capacity + 7) / 8) - bit_count)
+  none_is_shorter(tables, distances, mode)
+  if distances[mode] is some(distance) {
+    way_is_taken(tables, distances, mode, distance, 8 * ((capacity + 7) / 8) - bit_count)
   }
 }
 
 // The first `count` latches that padding takes.
-spec fn way_taken(tables: [Table], mode: Int, count: Int) -> [Link] {
+spec fn way_taken(tables: [Table], distances: [Size?], mode: Int, count: Int) -> [Link] {
   decreases count
 
-  if count <= 0 { return [] }
-  table = tables.get(mode) else return []
-  latch = next_latch(tables, table) else return []
-  [latch] + way_taken(tables, latch.target, count - 1)
+  if count <= 0 or not (0 <= mode < tables.size == distances.size) { return [] }
+  latch = next_latch(tables, distances, mode) else return []
+  [latch] + way_taken(tables, distances, latch.target, count - 1)
 }
 
-proof fn way_is_taken(tables: [Table], mode: Int, distance: Size, room: Int) {
-  spec way = way_taken(tables, mode, distance)
+proof fn way_is_taken(tables: [Table], distances: [Size?], mode: Int, distance: Size, room: Int) {
+  spec way = way_taken(tables, distances, mode, distance)
 
-  require are_measured(tables), 0 <= mode < tables.size, tables[mode].distance == distance
+  require are_distances(distances, tables), 0 <= mode < tables.size, distances[mode] == distance
   decreases distance
 
   claim is_way(tables, mode, way) and way.size == distance
-  claim ending(tables, mode, room) == cut(way_encoding(tables, mode, way), room)
+  claim ending(tables, distances, mode, room) == cut(way_encoding(tables, mode, way), room)
 
   spec table = tables[mode]
   prove (distance == 0) == (table.end_code is not none)
-  if distance > 0 and next_latch(tables, table) is some(latch) {
-    way_is_taken(tables, latch.target, distance - 1, room - table.width)
+  if distance > 0 and next_latch(tables, distances, mode) is some(latch) {
+    way_is_taken(tables, distances, latch.target, distance - 1, room - table.width)
   }
 }
 
-proof fn none_is_shorter(tables: [Table], mode: Int) {
-  require are_measured(tables), 0 <= mode < tables.size
+proof fn none_is_shorter(tables: [Table], distances: [Size?], mode: Int) {
+  require are_distances(distances, tables), 0 <= mode < tables.size
   claim every way: List<Link> {
-    if is_way(tables, mode, way) {
-      tables[mode].distance is some(distance) and distance <= way.size
-    }
+    if is_way(tables, mode, way) { distances[mode] is some(distance) and distance <= way.size }
   } by {
-    is_no_shorter(tables, mode, way)
+    is_no_shorter(tables, distances, mode, way)
   }
 }
 
-proof fn is_no_shorter(tables: [Table], mode: Int, way: [Link]) {
-  require are_measured(tables), is_way(tables, mode, way)
-  claim tables[mode].distance is some(distance) and distance <= way.size
+proof fn is_no_shorter(tables: [Table], distances: [Size?], mode: Int, way: [Link]) {
+  require are_distances(distances, tables), is_way(tables, mode, way)
+  claim distances[mode] is some(distance) and distance <= way.size
 
   if way.first() is some(link) {
-    is_no_shorter(tables, link.target, way[1..])
-    latch_adds_one(tables, mode, link)
+    is_no_shorter(tables, distances, link.target, way[1..])
+    latch_adds_one(tables, distances, mode, link)
   }
 }
 
@@ -134,9 +135,16 @@ proof fn is_no_shorter(tables: [Table], mode: Int, way: [Link]) {
 
 // Padding only passes over latches that are worse than the one that it takes. So it takes the first
 // of the best, and the first of all if none leads to an end code.
-pub proof fn ties_go_to_the_first(tables: [Table], mode: Size, earlier: Size, taken: Size) {
-  require is_sound(tables), mode < tables.size, earlier < taken < tables[mode].links.size
-  require next_latch(tables, tables[mode]) == tables[mode].links[taken]
+pub proof fn ties_go_to_the_first(
+  tables: [Table],
+  distances: [Size?],
+  mode: Size,
+  earlier: Size,
+  taken: Size,
+) {
+  require is_sound(tables), are_distances(distances, tables)
+  require mode < tables.size, earlier < taken < tables[mode].links.size
+  require next_latch(tables, distances, mode) == tables[mode].links[taken]
   require tables[mode].links[earlier].kind is :latch
   claim any way: List<Link> {
     is_way(tables, tables[mode].links[taken].target, way) and every other: List<Link> {
@@ -146,9 +154,9 @@ pub proof fn ties_go_to_the_first(tables: [Table], mode: Size, earlier: Size, ta
 
   spec passed = tables[mode].links[earlier]
   spec target = tables[mode].links[taken].target
-  latch_adds_one(tables, mode, passed)
-  none_is_shorter(tables, passed.target)
+  latch_adds_one(tables, distances, mode, passed)
+  none_is_shorter(tables, distances, passed.target)
 
   // The way that beats them all is the one that padding goes on to take.
-  if tables[target].distance is some(distance) { way_is_taken(tables, target, distance, 0) }
+  if distances[target] is some(distance) { way_is_taken(tables, distances, target, distance, 0) }
 }

@@ -6,25 +6,28 @@
 // bytes*, which are the container's whole bytes after the ending.
 
 import ./bits { bits_of, field }
-import ./endings
+import ./distances { are_distances }
 import ./tables { Link, Table, is_sound }
 
 // Returns the bytes of a container of `capacity` bits, for a message that stops in `last_mode`.
 pub fn pad(
   take message: List<Bool>,
   tables: [Table],
+  distances: [Size?],
   last_mode: Size,
   capacity: Size,
   filler: [u8],
 ) -> List<u8> {
-  proved require is_sound(tables), last_mode < tables.size, tables[last_mode].can_pad()
+  proved require is_sound(tables), are_distances(distances, tables)
+  proved require last_mode < tables.size, tables[last_mode].can_pad()
   proved require message.size <= capacity
   claim never panics
   claim bits_of(result)
-    == old message + filled_padding(tables, last_mode, old message.size, capacity, filler)
+    == old message
+      + filled_padding(tables, distances, last_mode, old message.size, capacity, filler)
 
   size = capacity.round_up(8)
-  put_ending(edit message, tables, last_mode, size)
+  put_ending(edit message, tables, distances, last_mode, size)
 
   // The reader isn't told the filler, so it can only go in bytes that are wholly after the ending.
   (spare_start, spare_end) = (message.size.ceil_div(8), capacity / 8)
@@ -37,17 +40,24 @@ pub fn pad(
 }
 
 // Appends as much of the ending as fits in a message of `size` bits.
-fn put_ending(edit out: List<Bool>, tables: [Table], last_mode: Size, size: Int) {
+fn put_ending(
+  edit out: List<Bool>,
+  tables: [Table],
+  distances: [Size?],
+  last_mode: Size,
+  size: Int,
+) {
   require out.size <= size
-  proved require is_sound(tables), last_mode < tables.size, tables[last_mode].can_pad()
+  proved require is_sound(tables), are_distances(distances, tables)
+  proved require last_mode < tables.size, tables[last_mode].can_pad()
   claim never panics
-  claim out == old out + ending(tables, last_mode, size - old out.size)
+  claim out == old out + ending(tables, distances, last_mode, size - old out.size)
 
   var mode = last_mode
   while out.size < size {
     // What's written, and then what's left to write, is the whole ending.
-    invariant cut(out + ending(tables, mode, size - out.size), size)
-      == old out + ending(tables, last_mode, size - old out.size)
+    invariant cut(out + ending(tables, distances, mode, size - out.size), size)
+      == old out + ending(tables, distances, last_mode, size - old out.size)
     invariant mode < tables.size and tables[mode].can_pad()
 
     table = tables[mode]
@@ -56,8 +66,9 @@ fn put_ending(edit out: List<Bool>, tables: [Table], last_mode: Size, size: Int)
       break
     }
 
-    proof latch_is_found(tables, mode)
-    latch = next_latch(tables, table) else panic("a mode that a message stops in has a way to pad")
+    proof latch_is_found(tables, distances, mode)
+    latch = next_latch(tables, distances, mode)
+      else panic("a mode that a message stops in has a way to pad")
     bits.put(edit out, latch.code, table.width)
     mode = latch.target
   }
@@ -67,12 +78,14 @@ fn put_ending(edit out: List<Bool>, tables: [Table], last_mode: Size, size: Int)
 
 // Returns the latch that an ending takes from a mode with no end code. It's the first that gets
 // nearer to one or, if no latches lead to one, the first of all.
-pub fn next_latch(tables: [Table], table: Table) -> Link? {
-  distance = table.distance else return table.first_latch()
-  table.links.first_where(
+pub fn next_latch(tables: [Table], distances: [Size?], mode: Int) -> Link? {
+  proved require 0 <= mode < tables.size, distances.size == tables.size
+
+  distance = distances[mode] else return tables[mode].first_latch()
+  tables[mode].links.first_where(
     link => link.kind is :latch
-      and tables.get(link.target) is some(target)
-      and target.distance == distance - 1
+      and distances.get(link.target) is some(rest)
+      and rest == distance - 1
   )
 }
 
@@ -97,13 +110,14 @@ fn put_filler(edit bytes: [u8], start: Int, end: Int, filler: [u8]) {
 // the filler in the spare bytes.
 pub spec fn filled_padding(
   tables: [Table],
+  distances: [Size?],
   mode: Int,
   bit_count: Int,
   capacity: Int,
   filler: [u8],
 ) -> [Bool] {
   room = 8 * ((capacity + 7) / 8) - bit_count
-  kept = ending(tables, mode, room)
+  kept = ending(tables, distances, mode, room)
   plain = kept + zeros(room - kept.size)
   start = (bit_count + kept.size + 7) / 8
   end = capacity / 8
@@ -114,15 +128,18 @@ pub spec fn filled_padding(
 }
 
 // The ending of a message that stops in this mode, as far as there's room for its bits.
-pub spec fn ending(tables: [Table], mode: Int, room: Int) -> [Bool] {
+pub spec fn ending(tables: [Table], distances: [Size?], mode: Int, room: Int) -> [Bool] {
   decreases room
   claim result.size <= max(room, 0)
 
-  if room <= 0 { return [] }
+  if room <= 0 or distances.size != tables.size { return [] }
   table = tables.get(mode) else return []
   if table.end_code is some(code) { return cut(field(code, table.width), room) }
-  latch = next_latch(tables, table) else return []
-  cut(field(latch.code, table.width) + ending(tables, latch.target, room - table.width), room)
+  latch = next_latch(tables, distances, mode) else return []
+  cut(
+    field(latch.code, table.width) + ending(tables, distances, latch.target, room - table.width),
+    room,
+  )
 }
 
 // As many of these bits as there's room for.
@@ -145,7 +162,7 @@ spec fn zeros(size: Int) -> [Bool] {
   if size <= 0 { [] } else { zeros(size - 1) + [false] }
 }
 
-pub proof fn latch_is_found(tables: [Table], mode: Size) {
-  require endings.are_measured(tables), mode < tables.size, tables[mode].can_pad()
-  claim tables[mode].end_code is not none or next_latch(tables, tables[mode]) is not none
+pub proof fn latch_is_found(tables: [Table], distances: [Size?], mode: Size) {
+  require are_distances(distances, tables), mode < tables.size, tables[mode].can_pad()
+  claim tables[mode].end_code is not none or next_latch(tables, distances, mode) is not none
 }

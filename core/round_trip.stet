@@ -2,6 +2,7 @@
 // Nothing here is compiled.
 
 import ./bits { bits_of, field, number_of }
+import ./distances { are_distances }
 import ./groups
 import ./padding { ending, filled_padding, latch_is_found, next_latch }
 import ./reader { character_meaning, link_for, meaning, run_meaning }
@@ -19,6 +20,7 @@ pub spec fn holds_text(tables: [Table], bytes: [u8], bit_count: Int, text: [Char
 
 pub proof fn reads_back(
   tables: [Table],
+  distances: [Size?],
   text: [Char],
   path: [Step],
   capacity: Int,
@@ -27,9 +29,10 @@ pub proof fn reads_back(
 ) {
   spec unpadded = path_encoding(tables, text, path)
   spec mode = mode_after(path, path.size)
-  spec rest = filled_padding(tables, mode, unpadded.size, capacity, filler)
+  spec rest = filled_padding(tables, distances, mode, unpadded.size, capacity, filler)
 
-  require is_sound(tables), spells(tables, text, path), unpadded.size <= capacity
+  require is_sound(tables), are_distances(distances, tables)
+  require spells(tables, text, path), unpadded.size <= capacity
   require bits_of(bytes) == unpadded + rest
 
   claim holds_text(tables, bytes, path_bits(tables, text, path), text)
@@ -37,12 +40,12 @@ pub proof fn reads_back(
   path_reads_back(tables, text, path, [], [])
 
   // The reader stops at the end code, so it never gets to the filler.
-  filler_comes_last(tables, mode, unpadded.size, capacity, filler)
+  filler_comes_last(tables, distances, mode, unpadded.size, capacity, filler)
   prove every size in unpadded.size..=8 * bytes.size {
     meaning(tables, 0, bits_of(bytes)[..size]) == text
   } by {
     spec kept = rest[..size - unpadded.size]
-    padding_means_nothing(tables, Size(mode), rest, kept.size)
+    padding_means_nothing(tables, distances, Size(mode), rest, kept.size)
     path_reads_back(tables, text, path, kept, [])
 
     // Cutting the bytes short leaves the same message with less padding.
@@ -173,39 +176,58 @@ proof fn link_is_found(table: Table, link: Link) {
 // ## The padding
 
 // These bits are as much of the ending as fits, and then anything.
-spec fn begins_with_ending(tables: [Table], mode: Int, rest: [Bool]) -> Bool {
-  ending(tables, mode, rest.size).is_prefix_of(rest)
+spec fn begins_with_ending(tables: [Table], distances: [Size?], mode: Int, rest: [Bool]) -> Bool {
+  ending(tables, distances, mode, rest.size).is_prefix_of(rest)
 }
 
 proof fn filler_comes_last(
   tables: [Table],
+  distances: [Size?],
   mode: Int,
   bit_count: Int,
   capacity: Int,
   filler: [u8],
 ) {
   require 0 <= bit_count <= capacity
-  claim begins_with_ending(tables, mode, filled_padding(tables, mode, bit_count, capacity, filler))
+  claim begins_with_ending(
+    tables,
+    distances,
+    mode,
+    filled_padding(tables, distances, mode, bit_count, capacity, filler),
+  )
 }
 
-proof fn padding_means_nothing(tables: [Table], mode: Size, rest: [Bool], kept: Int) {
-  require is_sound(tables), mode < tables.size, tables[mode].can_pad()
-  require begins_with_ending(tables, mode, rest), 0 <= kept <= rest.size
+proof fn padding_means_nothing(
+  tables: [Table],
+  distances: [Size?],
+  mode: Size,
+  rest: [Bool],
+  kept: Int,
+) {
+  require is_sound(tables), are_distances(distances, tables)
+  require mode < tables.size, tables[mode].can_pad()
+  require begins_with_ending(tables, distances, mode, rest), 0 <= kept <= rest.size
   decreases rest.size
   claim meaning(tables, mode, rest[..kept]) == []
 
   spec table = tables[mode]
   spec size = min(kept, table.width)
-  latch_is_found(tables, mode)
+  latch_is_found(tables, distances, mode)
   if table.end_code is some(code) {
     bits.number_undoes_field(code, table.width, size)
     prove rest[..size] == field(code, table.width)[..size]
-  } else if next_latch(tables, table) is some(latch) {
+  } else if next_latch(tables, distances, mode) is some(latch) {
     link_is_found(table, latch)
     bits.number_undoes_field(latch.code, table.width, size)
     prove rest[..size] == field(latch.code, table.width)[..size]
     if kept >= table.width {
-      padding_means_nothing(tables, latch.target, rest[table.width..], kept - table.width)
+      padding_means_nothing(
+        tables,
+        distances,
+        latch.target,
+        rest[table.width..],
+        kept - table.width,
+      )
     }
   }
 }

@@ -1,7 +1,6 @@
 // Checks a user's modes, and turns them into tables that are ready for use.
 
 import ./bits { Width }
-import ./endings
 import ./modes {
   Code, FieldWidth, GroupSize, Mode, ModeProblem, SchemeError, SwitchKind, fits_any_character,
   have_fault, is_used_by_utf8, reach_utf8,
@@ -23,8 +22,6 @@ pub type Table {
   pub readonly digits: Map<Char, Size>,
   // The words that the links and the end code take, in ascending order.
   pub readonly codes: List<Code>,
-  // The fewest latches that lead from here to a mode with an end code, if any do.
-  pub readonly distance: Size? = none,
   // The width of a group that's short, for each number of characters below `group_size`.
   short_widths: List<Width>,
 }
@@ -72,25 +69,12 @@ pub fn compile(modes: [Mode]) -> List<Table> fails SchemeError {
     tables.push(Table.new(mode, positions) catch problem { fail :in_mode(mode.name, problem) })
   }
 
-  set_distances(edit tables)
   proof padding_is_as_declared(tables, modes)
   require_padding(tables[0])
   for table in tables { require_padding_after_latches(table, tables) }
 
   proof sound_tables_have_no_fault(tables, modes)
   tables
-}
-
-fn set_distances(edit tables: List<Table>) {
-  proved require endings.have_targets(tables)
-  claim endings.are_measured(tables)
-  claim tables.size == old tables.size and every i, table in tables {
-    identical(table, Table { ..(old tables)[i], distance: table.distance })
-  }
-
-  distances = endings.measure(tables)
-  for position, edit table in tables { table.distance = distances[position] }
-  prove tables.map(table => table.distance) == distances
 }
 
 // A message can only stop in the first mode, or in one that a latch leads to.
@@ -232,7 +216,6 @@ pub fn Table.count(self, run: [Char]) -> Size {
 }
 
 pub fn Table.first_latch(self) -> Link? {
-  // The claims about padding call this too, so they wouldn't notice if it chose another latch.
   claim every j, link in @links {
     if link.kind is :latch and every i in 0..j { @links[i].kind is not :latch } { result == link }
   }
@@ -260,15 +243,12 @@ pub fn Table.run_width(self, size: Int) -> Int {
 
 // ## What the claims are written in
 
-// There's a mode to start in, every switch leads to a mode, the distances are right, and a message
-// can be padded wherever it stops.
+// There's a mode to start in, every switch leads to a mode, and a message can be padded wherever it
+// stops.
 pub spec fn is_sound(tables: [Table]) -> Bool {
-  tables.size > 0
-    and tables[0].can_pad()
-    and endings.are_measured(tables)
-    and every table in tables {
-      table.latches_can_pad(tables) and every link in table.links { link.target < tables.size }
-    }
+  tables.size > 0 and tables[0].can_pad() and every table in tables {
+    table.latches_can_pad(tables) and every link in table.links { link.target < tables.size }
+  }
 }
 
 spec fn Table.latches_can_pad(self, tables: [Table]) -> Bool {

@@ -1,11 +1,11 @@
-// Finds the fewest latches from each mode to an end code, which are the ones that padding takes.
+// Measures how many latches each mode is from an end code, so that padding can take the fewest.
 
-import ./tables { Link, Table }
+import ./tables { Link, Table, is_sound }
 
 // A mode's distance is the fewest latches that lead from it to an end code, or none if none do.
 // This searches backward from the end codes, so that it only follows each latch once.
 pub fn measure(tables: [Table]) -> List<Size?> {
-  proved require have_targets(tables)
+  proved require is_sound(tables)
   claim never panics
   claim are_distances(result, tables)
 
@@ -53,7 +53,7 @@ pub fn measure(tables: [Table]) -> List<Size?> {
 
 // Returns, for each mode, the modes that have a latch to it.
 fn latch_sources(tables: [Table]) -> List<List<Size>> {
-  proved require have_targets(tables)
+  proved require is_sound(tables)
   claim never panics
   claim result.size == tables.size
   claim every target, found in result {
@@ -88,11 +88,6 @@ fn latch_sources(tables: [Table]) -> List<List<Size>> {
 }
 
 // ## What the claims are written in
-
-pub spec fn are_measured(tables: [Table]) -> Bool {
-  opaque
-  are_distances(tables.map(table => table.distance), tables)
-}
 
 // Each mode has the least distance that its end code or one of its latches gives it, if any do.
 pub spec fn are_distances(distances: [Size?], tables: [Table]) -> Bool {
@@ -149,19 +144,12 @@ spec fn has_latch_to(links: [Link], target: Int) -> Bool {
   any link in links { link.kind is :latch and link.target == target }
 }
 
-pub spec fn have_targets(tables: [Table]) -> Bool {
-  every table in tables {
-    every link in table.links { link.target < tables.size }
-  }
-}
-
-pub proof fn latch_adds_one(tables: [Table], mode: Int, link: Link) {
-  require are_measured(tables), 0 <= mode < tables.size, tables[mode].links.has(link)
+pub proof fn latch_adds_one(tables: [Table], distances: [Size?], mode: Int, link: Link) {
+  require are_distances(distances, tables), 0 <= mode < tables.size, tables[mode].links.has(link)
   require link.kind is :latch, link.target < tables.size
-  claim if tables[link.target].distance is some(rest) {
-    tables[mode].distance is some(distance) and distance <= rest + 1
+  claim if distances[link.target] is some(rest) {
+    distances[mode] is some(distance) and distance <= rest + 1
   }
 
-  spec distances = tables.map(table => table.distance)
-  if tables[link.target].distance is some(rest) { prove has_way(tables[mode], rest + 1, distances) }
+  if distances[link.target] is some(rest) { prove has_way(tables[mode], rest + 1, distances) }
 }
