@@ -3,6 +3,7 @@
 pub module
 
 import ./core/bits
+import ./core/checker
 import ./core/distances
 import ./core/faithful
 import ./core/fewest_latches
@@ -71,8 +72,8 @@ pub fn Scheme.new(declared: [Mode]) -> Scheme fails SchemeError {
   claim if succeeds { tables.stand_for(result.tables, declared) }
   claim if succeeds and modes.reach_utf8(declared) { result.takes_any_text() }
 
-  compiled = tables.compile(declared)
-  Scheme { distances: distances.measure(compiled), tables: compiled }
+  checked = checker.check(declared)
+  Scheme { distances: distances.measure(checked), tables: checked }
 }
 
 // A character that the modes can't write. Its position counts characters, and its offset counts the

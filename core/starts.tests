@@ -1,15 +1,15 @@
 import random
+import ./checker
 import ./modes { Mode }
 import ./ruler { Ruler }
-import ./tables
 
 // Which of several cheapest starts is chosen isn't proved, and it decides the bits that are
 // written.
 test "the cheapest start is the first that trying them all would find" (seed: u64) {
   var rng = random.new(seed)
   mode = Mode { name: "bits", width: 4, alphabet: "01", group_size: each(1, 2, 3), end_code: 15 }
-  compiled = tables.compile([mode])
-  table = compiled[0]
+  tables = checker.check([mode])
+  table = tables[0]
 
   text = List.filled(40, '0')
   ruler = Ruler(text)

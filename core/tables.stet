@@ -1,9 +1,8 @@
-// Checks a user's modes, and turns them into tables that are ready for use.
+// A table is a mode that has been checked, in the form that writing and reading use.
 
 import ./bits { Width }
 import ./modes {
-  Code, FieldWidth, GroupSize, Mode, ModeProblem, SchemeError, SwitchKind, fits_any_character,
-  have_fault, is_used_by_utf8, reach_utf8,
+  Code, FieldWidth, GroupSize, Mode, SwitchKind, fits_any_character, is_used_by_utf8,
 }
 import ./utf8
 
@@ -41,168 +40,38 @@ pub type Table {
     every code in @codes { not is_used_by_utf8(code) }
   }
 
-// Returns a table for each mode, in the same order. A message starts in the first.
-pub fn compile(modes: [Mode]) -> List<Table> fails SchemeError {
-  claim if succeeds { is_sound(result) and stand_for(result, modes) }
-  claim if succeeds and reach_utf8(modes) { take_any_text(result) }
-  claim if fails fault { have_fault(modes, fault) }
-  claim if succeeds {
-    every fault: SchemeError { not have_fault(modes, fault) }
+// Builds the table for a mode that has been checked, from the parts that the checks worked out.
+pub fn Table.new(
+  mode: Mode,
+  take alphabet: List<Char>,
+  take digits: Map<Char, Size>,
+  take links: List<Link>,
+  take codes: List<Code>,
+) -> Table {
+  proved require is_numbering(digits, alphabet)
+  proved require is_ascending(codes), every code in codes { code < 1 << mode.width }
+  proved require are_distinct(links, mode.end_code), lists_codes(codes, links, mode.end_code)
+  proved require alphabet.size.power(mode.group_size) + codes.size <= 1 << mode.width
+  proved require if mode.is_utf8 {
+    mode.width == 8
+      and mode.group_size == 1
+      and alphabet.size == 0
+      and every code in codes { not is_used_by_utf8(code) }
   }
 
-  if modes.is_empty() { fail :no_modes }
-
-  var positions = Map<Text, Size>()
-  for position, mode in modes {
-    invariant every name, at in positions { at < position and modes[at].name == name }
-    invariant every i in 0..position { positions.get(modes[i].name) == i }
-
-    if positions.put(mode.name, position) is not none { fail :repeated_name(mode.name) }
-  }
-
-  var tables = List<Table>()
-  for position, mode in modes {
-    invariant tables.size == position
-    invariant every i, table in tables { table.stands_for(modes[i], modes) }
-    invariant every i in 0..position { is_good_alone(modes[i]) }
-
-    tables.push(Table.new(mode, positions) catch problem { fail :in_mode(mode.name, problem) })
-  }
-
-  proof padding_is_as_declared(tables, modes)
-  require_padding(tables[0])
-  for table in tables { require_padding_after_latches(table, tables) }
-
-  proof sound_tables_have_no_fault(tables, modes)
-  tables
-}
-
-// A message can only stop in the first mode, or in one that a latch leads to.
-fn require_padding_after_latches(table: Table, tables: [Table]) fails SchemeError {
-  proved require every link in table.links { link.target < tables.size }
-  claim if succeeds { table.latches_can_pad(tables) }
-  claim if fails fault {
-    any link in table.links {
-      link.kind is :latch
-        and not tables[link.target].can_pad()
-        and fault == :in_mode(tables[link.target].name, :no_padding)
-    }
-  }
-
-  for link in table.links {
-    if link.kind is :latch { require_padding(tables[link.target]) }
-  }
-}
-
-fn require_padding(table: Table) fails SchemeError {
-  claim succeeds == table.can_pad()
-  claim if fails fault { fault == :in_mode(table.name, :no_padding) }
-
-  if table.end_code is none and table.first_latch() is none {
-    fail :in_mode(table.name, :no_padding)
-  }
-}
-
-fn Table.new(mode: Mode, positions: Map<Text, Size>) -> Table fails ModeProblem {
-  claim if succeeds {
-    result.has_shape_of(mode) and are_resolved(result.links, mode, positions)
-  }
-
-  claim if succeeds { is_good_alone(mode) }
-  claim if fails problem {
-    mode.has_own_problem(problem) or is_unknown(problem, mode, positions)
-  }
-
-  alphabet = mode.alphabet.char_list()
-  if mode.is_utf8 and (mode.width != 8 or not alphabet.is_empty() or mode.group_size > 1) {
-    fail :not_utf8_shape
-  }
-
-  digits = number_characters(alphabet)
-  links = resolve_switches(mode, positions)
-  prove mode.codes() == codes_of(links, mode.end_code)
-  codes = sorted_codes(links, mode.end_code, mode.width)
-  if mode.is_utf8 and codes.first_where(code => code is 0..=191 | 194..=244) is some(code) {
-    fail :code_in_utf8(code)
-  }
-
-  group_count = alphabet.size.checked_pow(mode.group_size) else fail :too_narrow
-  if group_count > (1 << mode.width) - codes.size { fail :too_narrow }
   proof short_groups_fit(alphabet.size, mode.group_size)
-
   Table {
     name: mode.name,
     width: mode.width,
-    alphabet,
     group_size: mode.group_size,
-    links,
     end_code: mode.end_code,
     is_utf8: mode.is_utf8,
+    short_widths: List.filled_by(mode.group_size, size => bits.width_for(alphabet.size.pow(size))),
+    alphabet,
+    links,
     digits,
     codes,
-    short_widths: List.filled_by(mode.group_size, size => bits.width_for(alphabet.size.pow(size))),
   }
-}
-
-fn number_characters(alphabet: [Char]) -> Map<Char, Size> fails ModeProblem {
-  claim if succeeds { is_numbering(result, alphabet) }
-  claim if fails problem {
-    problem is :repeated_character(character) and any j in 0..alphabet.size {
-      alphabet[j] == character and any i in 0..j { alphabet[i] == character }
-    }
-  }
-
-  var digits = Map<Char, Size>()
-  for digit, character in alphabet {
-    if digits.put(character, digit) is not none { fail :repeated_character(character) }
-  }
-
-  digits
-}
-
-fn resolve_switches(mode: Mode, positions: Map<Text, Size>) -> List<Link> fails ModeProblem {
-  claim if succeeds { are_resolved(result, mode, positions) }
-  claim if fails problem { is_unknown(problem, mode, positions) }
-
-  var links = List<Link>()
-  for switch in mode.switches {
-    target = positions.get(switch.to) else fail :unknown_mode(switch.to)
-    links.push(Link { code: switch.code, kind: switch.kind, target })
-  }
-
-  links
-}
-
-fn sorted_codes(links: [Link], end_code: Code?, width: FieldWidth) -> List<Code> fails ModeProblem {
-  claim if succeeds {
-    is_ascending(result) and every code in result { code < 1 << width }
-  }
-
-  claim if succeeds {
-    are_distinct(links, end_code) and lists_codes(result, links, end_code)
-  }
-
-  claim if fails problem {
-    (problem is :repeated_code(code) and codes_of(links, end_code).count_of(code) > 1)
-      or (problem is :code_too_wide(code)
-        and codes_of(links, end_code).has(code)
-        and code >= 1 << width)
-  }
-
-  claim if succeeds {
-    every code: Int { codes_of(links, end_code).count_of(code) <= 1 }
-  }
-
-  var codes: List<Code> = links.map(link => link.code)
-  if end_code is some(code) { codes.push(code) }
-  codes.sort()
-
-  for i, code in codes {
-    if code >= 1 << width { fail :code_too_wide(code) }
-    if i > 0 and codes[i - 1] == code { fail :repeated_code(code) }
-  }
-
-  codes
 }
 
 pub inline fn Table.has(self, character: Char) -> Bool { @is_utf8 or @digits.has(character) }
@@ -251,7 +120,7 @@ pub spec fn is_sound(tables: [Table]) -> Bool {
   }
 }
 
-spec fn Table.latches_can_pad(self, tables: [Table]) -> Bool {
+pub spec fn Table.latches_can_pad(self, tables: [Table]) -> Bool {
   every link in @links {
     if link.kind is :latch { link.target < tables.size and tables[link.target].can_pad() }
   }
@@ -276,13 +145,13 @@ pub spec fn stand_for(tables: [Table], modes: [Mode]) -> Bool {
   tables.size == modes.size and every i, table in tables { table.stands_for(modes[i], modes) }
 }
 
-spec fn Table.stands_for(self, mode: Mode, modes: [Mode]) -> Bool {
+pub spec fn Table.stands_for(self, mode: Mode, modes: [Mode]) -> Bool {
   @has_shape_of(mode) and every i, link in @links {
     link.target < modes.size and modes[link.target].name == mode.switches[i].to
   }
 }
 
-spec fn Table.has_shape_of(self, mode: Mode) -> Bool {
+pub spec fn Table.has_shape_of(self, mode: Mode) -> Bool {
   @name == mode.name
     and @width == mode.width
     and @alphabet.map(character => Int(u32(character))) == utf8_chars(mode.alphabet)
@@ -295,15 +164,7 @@ spec fn Table.has_shape_of(self, mode: Mode) -> Bool {
     }
 }
 
-spec fn are_resolved(links: [Link], mode: Mode, positions: Map<Text, Size>) -> Bool {
-  links.size == mode.switches.size and every i, switch in mode.switches {
-    links[i].code == switch.code
-      and links[i].kind == switch.kind
-      and positions.get(switch.to) == links[i].target
-  }
-}
-
-spec fn is_numbering(digits: Map<Char, Size>, alphabet: [Char]) -> Bool {
+pub spec fn is_numbering(digits: Map<Char, Size>, alphabet: [Char]) -> Bool {
   (every digit, character in alphabet { digits.get(character) == digit })
     and every character, digit in digits { alphabet.get(digit) == character }
 }
@@ -314,29 +175,21 @@ pub spec fn is_ascending(codes: [Code]) -> Bool {
   }
 }
 
-spec fn are_distinct(links: [Link], end_code: Code?) -> Bool {
+pub spec fn are_distinct(links: [Link], end_code: Code?) -> Bool {
   every j, link in links {
     end_code != link.code and every i in 0..j { links[i].code != link.code }
   }
 }
 
-spec fn lists_codes(codes: [Code], links: [Link], end_code: Code?) -> Bool {
+pub spec fn lists_codes(codes: [Code], links: [Link], end_code: Code?) -> Bool {
   codes.size == codes_of(links, end_code).size
     and (every code in codes { codes_of(links, end_code).has(code) })
     and (every link in links { codes.has(link.code) })
     and if end_code is some(code) { codes.has(code) }
 }
 
-spec fn codes_of(links: [Link], end_code: Code?) -> [Int] {
+pub spec fn codes_of(links: [Link], end_code: Code?) -> [Int] {
   links.map(link => Int(link.code)) + if end_code is some(code) { [Int(code)] } else { [] }
-}
-
-spec fn is_good_alone(mode: Mode) -> Bool {
-  every problem: ModeProblem { not mode.has_own_problem(problem) }
-}
-
-spec fn is_unknown(problem: ModeProblem, mode: Mode, positions: Map<Text, Size>) -> Bool {
-  problem is :unknown_mode(name) and mode.switches_to(name) and not positions.has(name)
 }
 
 pub spec fn Table.has_all(self, characters: [Char]) -> Bool {
@@ -373,26 +226,4 @@ pub spec fn Table.run_bits(self, size: Int) -> Int {
 // There are no more short groups than full ones, apart from the one with no characters.
 pub proof fn short_groups_fit(base: Size, group_size: GroupSize) {
   claim every size in 0..group_size { 0 <= base.power(size) <= max(1, base.power(group_size)) }
-}
-
-// A table that can't pad where it has to is a fault in the modes.
-proof fn padding_is_as_declared(tables: [Table], modes: [Mode]) {
-  require stand_for(tables, modes), tables.size > 0
-  claim tables[0].can_pad() or have_fault(modes, :in_mode(tables[0].name, :no_padding))
-  claim every table in tables {
-    every link in table.links {
-      if link.kind is :latch and not tables[link.target].can_pad() {
-        have_fault(modes, :in_mode(tables[link.target].name, :no_padding))
-      }
-    }
-  }
-}
-
-proof fn sound_tables_have_no_fault(tables: [Table], modes: [Mode]) {
-  require is_sound(tables), stand_for(tables, modes), every mode in modes { is_good_alone(mode) }
-  require every j, mode in modes {
-    every i in 0..j { modes[i].name != mode.name }
-  }
-
-  claim every fault: SchemeError { not have_fault(modes, fault) }
 }

@@ -1,3 +1,5 @@
+import ./checker
+
 test "a short group takes the fewest bits that hold it" {
   numeric = Mode {
     name: "numeric",
@@ -7,6 +9,6 @@ test "a short group takes the fewest bits that hold it" {
     end_code: 1023,
   }
 
-  table = compile([numeric])[0]
+  table = checker.check([numeric])[0]
   expect [0, 1, 2, 3].map(size => table.group_width(Size(size))) == [0, 4, 7, 10]
 }
