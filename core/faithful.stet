@@ -4,6 +4,7 @@
 import ./bits { bits_of, field, number_of }
 import ./groups
 import ./reader { character_meaning, could_be_padding, first_piece, link_for, meaning, run_meaning }
+import ./runs { group_bits, run_bits, units_for }
 import ./steps { Step, Walk, is_path, mode_after, position_after, spells }
 import ./tables { Table, is_sound }
 import ./utf8
@@ -72,7 +73,7 @@ proof fn step_writes_back(tables: [Table], text: [Char], step: Step, message: [B
   if step.link is some(link) {
     match link.kind {
       :latch => {}
-      :shift if tables[link.target].is_utf8 => character_writes_back([], rest, utf8.max_size)
+      :shift if tables[link.target].is_utf8 => character_writes_back([], rest, utf8.max_bytes)
       :shift => run_writes_back(tables[link.target], rest, 1)
       :counted(width) => {
         bits.field_undoes_number(rest[..width])
@@ -80,7 +81,7 @@ proof fn step_writes_back(tables: [Table], text: [Char], step: Step, message: [B
       }
     }
   } else if table.is_utf8 {
-    character_writes_back([], message, utf8.max_size)
+    character_writes_back([], message, utf8.max_bytes)
   } else {
     groups.writes_back(table, number_of(message[..table.width]), table.group_size)
   }
@@ -91,16 +92,16 @@ proof fn run_writes_back(table: Table, message: [Bool], count: Int) {
   decreases count
 
   spec run = run_meaning(table, message, count)
-  claim table.count_for(run) == count and table.has_all(run)
-  claim run_encoding(table, run) == message[..table.run_bits(count)]
+  claim units_for(table, run) == count and table.has_all(run)
+  claim run_encoding(table, run) == message[..run_bits(table, count)]
 
   if count > 0 and table.is_utf8 {
-    spec size = character_meaning([], message, count).utf8_size()
+    spec byte_count = character_meaning([], message, count).utf8_size()
     character_writes_back([], message, count)
-    run_writes_back(table, message[8 * size..], count - size)
+    run_writes_back(table, message[8 * byte_count..], count - byte_count)
   } else if count > 0 {
     spec size = min(count, table.group_size)
-    spec width = table.group_bits(size)
+    spec width = group_bits(table, size)
     bits.field_undoes_number(message[..width])
     groups.writes_back(table, number_of(message[..width]), size)
     run_writes_back(table, message[width..], count - size)

@@ -4,6 +4,7 @@
 // is written as that value. A full one is written as a word, which steps over the mode's codes.
 
 import ./modes { Code }
+import ./runs { group_bits }
 import ./tables { Table, is_ascending }
 
 pub fn to_number(table: Table, group: [Char]) -> Int {
@@ -117,7 +118,7 @@ spec fn free_word(codes: [Code], value: Int) -> Int {
 
 pub proof fn reads_back(table: Table, group: [Char]) {
   require not table.is_utf8, 0 < group.size <= table.group_size, table.has_all(group)
-  claim 0 <= number_for(table, group) < 1 << table.group_bits(group.size)
+  claim 0 <= number_for(table, group) < 1 << group_bits(table, group.size)
   claim group_for(table, number_for(table, group), group.size) == group
 
   value_reads_back(table, group)

@@ -6,11 +6,11 @@
 
 part planner_proof
 
-import ./ruler { Ruler }
+import ./runs { Ruler }
 import ./starts { Starts }
 import ./steps {
-  Step, Walk, allows, covers, is_path, longest_run, mode_after, path_bits, paths_stop_at,
-  position_after, spells,
+  Step, Walk, allows, covers, is_path, mode_after, most_characters, most_units, path_bits,
+  paths_stop_at, position_after, spells,
 }
 import ./tables { Link, Table, is_sound, take_any_text }
 
@@ -158,15 +158,16 @@ fn Search.earliest_start(self, link: Link, covered: [Size], previous: Size) -> S
   claim previous <= result and is_earliest(@tables, @text, link, result, @rows.size)
 
   target = @tables[link.target]
-  (end, longest) = (@rows.size, longest_run(link.kind))
-  if not (target.is_utf8 and link.kind is :counted(_)) {
-    return end - min(covered[link.target], longest)
+  end = @rows.size
+  if target.is_utf8 and link.kind is :counted(width) {
+    // Carrying on from the previous answer passes each character once, however wide the count is.
+    var start = previous
+    while @ruler.units(target, start, end) > most_units(width) { start += 1 }
+    return start
   }
 
-  // Carrying on from the previous answer passes each character once, however wide the count is.
-  var start = previous
-  while @ruler.count(target, start, end) > longest { start += 1 }
-  start
+  // Here each character counts as one.
+  end - min(covered[link.target], most_characters(link.kind))
 }
 
 // Finds the best step that has characters, and that ends in this mode at the next row's position.

@@ -2,6 +2,7 @@
 
 import ./bits { Width, number_of }
 import ./groups
+import ./runs { group_bits, group_width, run_bits }
 import ./tables { Link, Table, is_sound }
 import ./utf8
 
@@ -97,7 +98,7 @@ fn read_step(tables: [Table], mode: Size, edit input: Input, edit text: List<Cha
     if table.is_utf8 {
       // The word isn't a code, so it's read again as a character's first byte.
       input.rest = from_word
-      text.push(input.take_character(utf8.max_size))
+      text.push(input.take_character(utf8.max_bytes))
     } else {
       text.append(groups.from_number(table, word, table.group_size) else fail :unknown_word)
     }
@@ -109,7 +110,7 @@ fn read_step(tables: [Table], mode: Size, edit input: Input, edit text: List<Cha
   count = match link.kind {
     :latch => return link.target
     :shift if target.is_utf8 => {
-      text.push(input.take_character(utf8.max_size))
+      text.push(input.take_character(utf8.max_bytes))
       return mode
     }
     :shift => 1
@@ -141,7 +142,7 @@ fn read_run(table: Table, count: Int, edit input: Input, edit text: List<Char>) 
   claim if succeeds {
     run_meaning(table, old input.rest, count) returns run
       and text == old text + run
-      and input.rest == (old input.rest)[table.run_bits(count)..]
+      and input.rest == (old input.rest)[run_bits(table, count)..]
   }
 
   var left = count
@@ -153,7 +154,7 @@ fn read_run(table: Table, count: Int, edit input: Input, edit text: List<Char>) 
     invariant if run_meaning(table, input.rest, left) returns remaining {
       run_meaning(table, old input.rest, count) returns run
         and text + remaining == old text + run
-        and input.rest[table.run_bits(left)..] == (old input.rest)[table.run_bits(count)..]
+        and input.rest[run_bits(table, left)..] == (old input.rest)[run_bits(table, count)..]
     }
 
     if table.is_utf8 {
@@ -162,7 +163,7 @@ fn read_run(table: Table, count: Int, edit input: Input, edit text: List<Char>) 
       left -= character.utf8_size()
     } else {
       size = min(left, table.group_size)
-      number = input.take_number(table.group_width(size))
+      number = input.take_number(group_width(table, size))
       text.append(groups.from_number(table, number, size) else fail :unknown_word)
       left -= size
     }
@@ -274,14 +275,14 @@ pub spec fn first_piece(tables: [Table], mode: Size, message: [Bool]) -> Piece? 
   count = if link.kind is :shift { 1 } else { number_of(rest[..count_width]) }
   Piece {
     text: run_meaning(target, rest[count_width..], count),
-    size: table.width + count_width + target.run_bits(count),
+    size: table.width + count_width + run_bits(target, count),
     next_mode: mode,
   }
 }
 
 // A piece that has one character of UTF-8, which is at the start of `rest`.
 spec fn character_piece(switch_bits: Int, rest: [Bool], mode: Size) -> Piece fails Damage {
-  character = character_meaning([], rest, utf8.max_size)
+  character = character_meaning([], rest, utf8.max_bytes)
   Piece { text: [character], size: switch_bits + 8 * character.utf8_size(), next_mode: mode }
 }
 
@@ -292,7 +293,7 @@ pub spec fn link_for(table: Table, word: Int) -> Link? {
 // The run at the start of some bits, which has `count` characters, or that many bytes of UTF-8.
 pub spec fn run_meaning(table: Table, message: [Bool], count: Int) -> [Char] fails Damage {
   decreases count
-  claim if succeeds { table.run_bits(count) <= message.size }
+  claim if succeeds { run_bits(table, count) <= message.size }
 
   if count <= 0 { return [] }
   if table.is_utf8 {
@@ -302,7 +303,7 @@ pub spec fn run_meaning(table: Table, message: [Bool], count: Int) -> [Char] fai
   }
 
   size = min(count, table.group_size)
-  width = table.group_bits(size)
+  width = group_bits(table, size)
   if message.size < width { fail :truncated }
   group = groups.group_for(table, number_of(message[..width]), size) else fail :unknown_word
   group + run_meaning(table, message[width..], count - size)

@@ -6,6 +6,7 @@ import ./distances { are_distances }
 import ./groups
 import ./padding { ending, filled_padding, latch_is_found, next_latch }
 import ./reader { character_meaning, link_for, meaning, run_meaning }
+import ./runs { group_bits, units_for }
 import ./steps { Step, is_path, mode_after, path_bits, position_after, spells }
 import ./tables { Link, Table, is_sound }
 import ./utf8
@@ -104,19 +105,19 @@ proof fn step_reads_back(tables: [Table], text: [Char], step: Step, rest: [Bool]
     link_is_found(table, link)
     run_reads_back(target, run, rest)
     if link.kind is :counted(width) {
-      spec count = target.count_for(run)
+      spec count = units_for(target, run)
       field_reads_back(link.code, table.width, field(count, width) + characters + rest)
       field_reads_back(count, width, characters + rest)
     } else {
       field_reads_back(link.code, table.width, characters + rest)
       if link.kind is :shift and target.is_utf8 {
         prove characters == bits_of(utf8.bytes_of(run[0]))
-        character_reads_back(run[0], 0, rest, utf8.max_size)
+        character_reads_back(run[0], 0, rest, utf8.max_bytes)
       }
     }
   } else if table.is_utf8 {
     spec bytes = utf8.bytes_of(run[0])
-    character_reads_back(run[0], 0, rest, utf8.max_size)
+    character_reads_back(run[0], 0, rest, utf8.max_bytes)
     bits.first_byte(bytes)
     field_reads_back(bytes[0], 8, bits_of(bytes[1..]) + rest)
     prove link_for(table, bytes[0]) is none
@@ -130,17 +131,17 @@ proof fn step_reads_back(tables: [Table], text: [Char], step: Step, rest: [Bool]
 proof fn run_reads_back(table: Table, run: [Char], rest: [Bool]) {
   require table.has_all(run)
   decreases run.size
-  claim run_meaning(table, run_encoding(table, run) + rest, table.count_for(run)) == run
+  claim run_meaning(table, run_encoding(table, run) + rest, units_for(table, run)) == run
 
   if run.size > 0 and table.is_utf8 {
-    character_reads_back(run[0], 0, run_encoding(table, run[1..]) + rest, table.count_for(run))
+    character_reads_back(run[0], 0, run_encoding(table, run[1..]) + rest, units_for(table, run))
     run_reads_back(table, run[1..], rest)
   } else if run.size > 0 {
     spec size = min(run.size, table.group_size)
     groups.reads_back(table, run[..size])
     field_reads_back(
       groups.number_for(table, run[..size]),
-      table.group_bits(size),
+      group_bits(table, size),
       run_encoding(table, run[size..]) + rest,
     )
     run_reads_back(table, run[size..], rest)

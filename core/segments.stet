@@ -5,6 +5,7 @@ part segments_proof
 import unicode
 import ./bits { field }
 import ./quoting { quote }
+import ./runs { run_width, units_for, units_in }
 import ./steps { Step, count_width, is_path, mode_after, position_after, spells }
 import ./tables { Table }
 import ./writer { path_encoding, run_encoding, step_encoding }
@@ -80,7 +81,7 @@ fn of_step(tables: [Table], text: [Char], step: Step) -> Segment {
     text: Text.from_chars(run),
     position: step.start,
     switch_bits: 0,
-    text_bits: if table.is_utf8 { 8 * table.count(run) } else { table.width },
+    text_bits: if table.is_utf8 { 8 * units_in(table, run) } else { table.width },
   }
 
   link = step.link else return group
@@ -94,7 +95,7 @@ fn of_step(tables: [Table], text: [Char], step: Step) -> Segment {
       :counted(_) => :counted
     },
     switch_bits: table.width + count_width(link.kind),
-    text_bits: target.run_width(target.count(run)),
+    text_bits: run_width(target, units_in(target, run)),
   }
 }
 
@@ -165,9 +166,9 @@ spec fn Segment.describes(
       :latch => @entry is :latch and switch == code and after == link.target
       :shift => @entry is :shift and switch == code and after == before and run.size == 1
       :counted(width) => @entry is :counted
-        and switch == code + field(target.count_for(run), width)
+        and switch == code + field(units_for(target, run), width)
         and after == before
-        and target.count_for(run) < 1 << width
+        and units_for(target, run) < 1 << width
     }
   }
 }

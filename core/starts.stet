@@ -6,7 +6,7 @@
 // cheapest, and only the first in each lane has to be tried. A UTF-8 mode has no short groups, so
 // it has one lane.
 
-import ./ruler { Ruler }
+import ./runs { Ruler, run_bits, run_width, units_between }
 import ./tables { Table }
 
 // A run of this table's characters is to stop at `end`, and can start anywhere from `earliest`.
@@ -55,7 +55,7 @@ pub fn Starts.advance(edit self, cost: Size?) {
     and @earliest == old @earliest
 
   if cost is some(bits) {
-    level = bits - @ruler.count(@table, 0, @end) / @table.group_size * @table.width
+    level = bits - @ruler.units(@table, 0, @end) / @table.group_size * @table.width
     @lanes[@end % @table.group_size].add(Start { position: @end, cost: bits, level })
   }
 
@@ -99,7 +99,7 @@ pub fn Starts.cheapest(self) -> Size? {
 
     proof first_is_cheapest(self, number)
     start = lane.queue.first() else continue
-    total = start.cost + @table.run_width(@ruler.count(@table, start.position, @end))
+    total = start.cost + run_width(@table, @ruler.units(@table, start.position, @end))
     if best is some(rival) and (lowest, rival) < (total, start.position) { continue }
     (best, lowest) = (start.position, total)
   }
@@ -155,7 +155,7 @@ fn Lane.drop_before(edit self, position: Size) {
 // The bits of getting to this position, and then of the run from there to the end.
 pub spec fn Starts.total(self, position: Int) -> Int? {
   if not (0 <= position < @costs.size) { return none }
-  (try @costs[position]) + @table.run_bits(@table.count_between(@ruler.text, position, @end))
+  (try @costs[position]) + run_bits(@table, units_between(@table, @ruler.text, position, @end))
 }
 
 pub spec fn Starts.is_no_worse(self, best: Size?, position: Int) -> Bool {
@@ -191,7 +191,7 @@ spec fn Lane.matches(self, position: Int, level: Int) -> Bool {
 }
 
 spec fn level_of(table: Table, text: [Char], position: Int, cost: Int) -> Int {
-  cost - table.count_between(text, 0, position) / table.group_size * table.width
+  cost - units_between(table, text, 0, position) / table.group_size * table.width
 }
 
 proof fn first_is_cheapest(starts: Starts, number: Int) {
@@ -215,8 +215,8 @@ proof fn levels_compare(table: Table, text: [Char], a: Int, b: Int, end: Int) {
     0 <= b <= end,
     end <= text.size,
     a % table.group_size == b % table.group_size
-  claim table.run_bits(table.count_between(text, a, end)) - level_of(table, text, a, 0)
-    == table.run_bits(table.count_between(text, b, end)) - level_of(table, text, b, 0)
+  claim run_bits(table, units_between(table, text, a, end)) - level_of(table, text, a, 0)
+    == run_bits(table, units_between(table, text, b, end)) - level_of(table, text, b, 0)
 
   spec size = table.group_size
   division_is_unique(end - a, size, (end - b) / size + b / size - a / size, (end - b) % size)

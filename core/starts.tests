@@ -1,7 +1,6 @@
 import random
 import ./checker
 import ./modes { Mode }
-import ./ruler { Ruler }
 
 // Which of several cheapest starts is chosen isn't proved, and it decides the bits that are
 // written.
@@ -16,14 +15,14 @@ test "the cheapest start is the first that trying them all would find" (seed: u6
   var starts = Starts(table, ruler), costs = List<Size?>()
   for end in 1..=40 {
     // These rise about as fast as a run's bits do, so many are tied.
-    cost: Size? = if rng.below(5) == 0 { none } else { table.run_width(end - 1) + rng.below(3) }
+    cost: Size? = if rng.below(5) == 0 { none } else { run_width(table, end - 1) + rng.below(3) }
     costs.push(cost)
     starts.advance(cost)
     starts.drop_before(min(end, starts.earliest + [0, 0, 0, 1, 3][rng.below(5)]))
 
     var totals = List<(Int, Size)>()
     for start in starts.earliest..end {
-      if costs[start] is some(bits) { totals.push((bits + table.run_width(end - start), start)) }
+      if costs[start] is some(bits) { totals.push((bits + run_width(table, end - start), start)) }
     }
 
     expect starts.cheapest() == totals.min().map(total => total.1)

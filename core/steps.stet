@@ -2,7 +2,7 @@
 
 import ./bits { Width }
 import ./modes { SwitchKind }
-import ./ruler { Ruler }
+import ./runs { Ruler, run_bits, run_width, units_between }
 import ./tables { Link, Table }
 
 // Writes the characters in start..end, beginning in the mode `mode`. With no link, they're one full
@@ -28,14 +28,14 @@ pub fn Step.cost(self, tables: [Table], ruler: Ruler) -> Int {
 
   table = tables[@mode]
   link = @link else {
-    return if table.is_utf8 { 8 * ruler.count(table, @start, @end) } else { table.width }
+    return if table.is_utf8 { 8 * ruler.units(table, @start, @end) } else { table.width }
   }
 
   target = tables[link.target]
-  table.width + count_width(link.kind) + target.run_width(ruler.count(target, @start, @end))
+  table.width + count_width(link.kind) + run_width(target, ruler.units(target, @start, @end))
 }
 
-// The bits that a switch spends on saying how many characters follow.
+// The bits that a switch spends on saying how many units follow.
 pub fn count_width(kind: SwitchKind) -> Width {
   match kind {
     :latch | :shift => 0
@@ -43,15 +43,17 @@ pub fn count_width(kind: SwitchKind) -> Width {
   }
 }
 
-// The most characters that can follow a switch before the next word. After a count to a UTF-8 mode,
-// it's the most bytes.
-pub fn longest_run(kind: SwitchKind) -> Int {
+// No more characters than this can follow a switch before the next word.
+pub fn most_characters(kind: SwitchKind) -> Int {
   match kind {
     :latch => 0
     :shift => 1
-    :counted(width) => (1 << width) - 1
+    :counted(width) => most_units(width)
   }
 }
+
+// The highest number that a count of this width can hold.
+pub fn most_units(count_bits: Width) -> Int { (1 << count_bits) - 1 }
 
 // ## What the claims are written in
 
@@ -112,11 +114,11 @@ pub spec fn allows(kind: SwitchKind, target: Table, text: [Char], start: Int, en
   match kind {
     :latch => end == start
     :shift => end == start + 1
-    :counted(width) => start <= end and target.count_between(text, start, end) < 1 << width
+    :counted(width) => start <= end and units_between(target, text, start, end) < 1 << width
   }
 }
 
-// The mode whose alphabet the step's characters come from.
+// The mode that the step's characters are written in, by its alphabet or in UTF-8.
 pub spec fn Step.text_mode(self) -> Size {
   if @link is some(link) { link.target } else { @mode }
 }
@@ -131,7 +133,7 @@ pub spec fn Step.bit_count(self, tables: [Table], text: [Char]) -> Int {
   if @mode >= tables.size or @text_mode() >= tables.size { return 0 }
   word = tables[@mode].width
   table = tables[@text_mode()]
-  text_bits = table.run_bits(table.count_between(text, @start, @end))
+  text_bits = run_bits(table, units_between(table, text, @start, @end))
   link = @link else return if table.is_utf8 { text_bits } else { word }
   match link.kind {
     :latch => word

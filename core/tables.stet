@@ -4,7 +4,6 @@ import ./bits { Width }
 import ./modes {
   Code, FieldWidth, GroupSize, Mode, SwitchKind, fits_any_character, is_used_by_utf8,
 }
-import ./utf8
 
 // A switch whose target is a position in the list of tables.
 pub data Link { code: Code, kind: SwitchKind, target: Size }
@@ -22,7 +21,7 @@ pub type Table {
   // The words that the links and the end code take, in ascending order.
   pub readonly codes: List<Code>,
   // The width of a group that's short, for each number of characters below `group_size`.
-  short_widths: List<Width>,
+  pub readonly short_widths: List<Width>,
 }
   claim is_numbering(@digits, @alphabet)
   claim @short_widths.size == @group_size
@@ -76,38 +75,12 @@ pub fn Table.new(
 
 pub inline fn Table.has(self, character: Char) -> Bool { @is_utf8 or @digits.has(character) }
 
-// Returns the count for a run of characters. A UTF-8 mode counts their bytes.
-pub fn Table.count(self, run: [Char]) -> Size {
-  claim never panics
-  claim result == @count_for(run)
-
-  if @is_utf8 { run.sum(character => character.utf8_size()) } else { run.size }
-}
-
 pub fn Table.first_latch(self) -> Link? {
   claim every j, link in @links {
     if link.kind is :latch and every i in 0..j { @links[i].kind is not :latch } { result == link }
   }
 
   @links.first_where(link => link.kind is :latch)
-}
-
-// Returns the bits that a group of this many characters takes. A full one takes a word, and a short
-// one takes the fewest bits that can hold it.
-pub fn Table.group_width(self, size: Size) -> Width {
-  require size <= @group_size
-  claim result == @group_bits(size)
-
-  if size == @group_size { @width } else { @short_widths[size] }
-}
-
-// Returns the bits that this many characters take after a shift or a count: as many full groups as
-// they make, and then a short one. In a UTF-8 mode, the size is in bytes, which take a word each.
-pub fn Table.run_width(self, size: Int) -> Int {
-  require size >= 0
-  claim result == @run_bits(size)
-
-  size / @group_size * @width + @short_widths[size % @group_size]
 }
 
 // ## What the claims are written in
@@ -194,33 +167,6 @@ pub spec fn codes_of(links: [Link], end_code: Code?) -> [Int] {
 
 pub spec fn Table.has_all(self, characters: [Char]) -> Bool {
   every character in characters { @has(character) }
-}
-
-pub spec fn Table.count_for(self, run: [Char]) -> Int {
-  if @is_utf8 { utf8.size_of(run) } else { run.size }
-}
-
-// The same for the characters in start..end.
-pub spec fn Table.count_between(self, text: [Char], start: Int, end: Int) -> Int {
-  if @is_utf8 { utf8.offset(text, end) - utf8.offset(text, start) } else { end - start }
-}
-
-pub spec fn Table.group_bits(self, size: Int) -> Int {
-  claim 0 <= result <= bits.max_width
-
-  if 0 <= size < @group_size { @short_widths[size] } else { @width }
-}
-
-// The bits of a run of characters, counted a group at a time.
-pub spec fn Table.run_bits(self, size: Int) -> Int {
-  decreases size
-  claim result >= 0
-  claim if size >= 0 {
-    result == size / @group_size * @width + @group_bits(size % @group_size)
-  }
-
-  if size <= 0 { return 0 }
-  if size < @group_size { @group_bits(size) } else { @width + @run_bits(size - @group_size) }
 }
 
 // There are no more short groups than full ones, apart from the one with no characters.

@@ -1,7 +1,7 @@
 // The bytes of a character in UTF-8.
 
 // The most bytes in one character.
-pub const max_size = 4
+pub const max_bytes = 4
 
 pub fn to_bytes(character: Char) -> List<u8> {
   claim result == bytes_of(character)
@@ -44,8 +44,8 @@ pub spec fn bytes_of(character: Char) -> [u8] {
   utf8_of(Int(u32(character)))
 }
 
-pub spec fn size_of(characters: [Char]) -> Int {
-  claim characters.size <= result <= max_size * characters.size
+pub spec fn byte_count(characters: [Char]) -> Int {
+  claim characters.size <= result <= max_bytes * characters.size
 
   characters.sum(character => character.utf8_size())
 }
@@ -91,7 +91,7 @@ proof fn can_be_finished(bytes: [u8]) {
 pub proof fn offsets_measure(text: [Char], start: Int, end: Int) {
   require 0 <= start <= end <= text.size
   decreases end
-  claim offset(text, end) - offset(text, start) == size_of(text[start..end])
+  claim offset(text, end) - offset(text, start) == byte_count(text[start..end])
 
   if start < end { offsets_measure(text, start, end - 1) }
 }

@@ -2,6 +2,7 @@
 
 import ./bits { bits_of, field }
 import ./groups
+import ./runs { group_bits, group_width, run_bits, units_for, units_in }
 import ./steps { Step, is_path }
 import ./tables { Table }
 import ./utf8
@@ -32,7 +33,7 @@ fn put_step(edit out: List<Bool>, tables: [Table], text: [Char], step: Step) {
 
   bits.put(edit out, link.code, table.width)
   target = tables[link.target]
-  if link.kind is :counted(width) { bits.put(edit out, target.count(run), width) }
+  if link.kind is :counted(width) { bits.put(edit out, units_in(target, run), width) }
   put_run(edit out, target, run)
 }
 
@@ -60,7 +61,7 @@ fn put_group(edit out: List<Bool>, table: Table, group: [Char]) {
   if table.is_utf8 { return out.append(bits.from_bytes(utf8.to_bytes(group[0]))) }
 
   proof groups.reads_back(table, group)
-  bits.put(edit out, groups.to_number(table, group), table.group_width(group.size))
+  bits.put(edit out, groups.to_number(table, group), group_width(table, group.size))
 }
 
 // ## What the claims are written in
@@ -76,13 +77,13 @@ pub spec fn step_encoding(tables: [Table], text: [Char], step: Step) -> [Bool] {
   run = text[step.start..step.end]
   link = step.link else return group_encoding(table, run)
   target = tables.get(link.target) else return []
-  count = if link.kind is :counted(width) { field(target.count_for(run), width) } else { [] }
+  count = if link.kind is :counted(width) { field(units_for(target, run), width) } else { [] }
   field(link.code, table.width) + count + run_encoding(target, run)
 }
 
 pub spec fn run_encoding(table: Table, run: [Char]) -> [Bool] {
   decreases run.size
-  claim result.size == table.run_bits(table.count_for(run))
+  claim result.size == run_bits(table, units_for(table, run))
 
   if run.size == 0 { return [] }
   size = min(run.size, table.group_size)
@@ -91,5 +92,5 @@ pub spec fn run_encoding(table: Table, run: [Char]) -> [Bool] {
 
 pub spec fn group_encoding(table: Table, group: [Char]) -> [Bool] {
   if table.is_utf8 and group.first() is some(character) { return bits_of(utf8.bytes_of(character)) }
-  field(groups.number_for(table, group), table.group_bits(group.size))
+  field(groups.number_for(table, group), group_bits(table, group.size))
 }

@@ -1,4 +1,5 @@
 import ./checker
+import ./modes { Mode }
 
 test "a short group takes the fewest bits that hold it" {
   numeric = Mode {
@@ -10,5 +11,5 @@ test "a short group takes the fewest bits that hold it" {
   }
 
   table = checker.check([numeric])[0]
-  expect [0, 1, 2, 3].map(size => table.group_width(Size(size))) == [0, 4, 7, 10]
+  expect [0, 1, 2, 3].map(size => group_width(table, Size(size))) == [0, 4, 7, 10]
 }
