@@ -61,6 +61,10 @@ pub fn run_width(table: Table, units: Int) -> Int {
   require units >= 0
   claim result == run_bits(table, units)
 
+  // The planner asks about these for every character, so they're spared the division.
+  if table.group_size == 1 { return units * table.width }
+  if units == table.group_size { return table.width }
+
   units / table.group_size * table.width + table.short_widths[units % table.group_size]
 }
 

@@ -6,7 +6,7 @@ import unicode
 import ./bits { field }
 import ./quoting { quote }
 import ./runs { run_width, units_for, units_in }
-import ./steps { Step, count_width, is_path, mode_after, position_after, spells }
+import ./steps { Step, is_path, mode_after, position_after, spells }
 import ./tables { Table }
 import ./writer { path_encoding, run_encoding, step_encoding }
 
@@ -73,29 +73,24 @@ fn of_step(tables: [Table], text: [Char], step: Step) -> Segment {
   claim never panics
   claim result.is_step(tables, text, step)
 
-  table = tables[step.mode]
+  table = step.text_table(tables)
   run = text[step.start..step.end]
-  group = Segment {
+  Segment {
     mode: table.name,
-    entry: :current,
+    entry: entry_of(step),
     text: Text.from_chars(run),
     position: step.start,
-    switch_bits: 0,
-    text_bits: if table.is_utf8 { 8 * units_in(table, run) } else { table.width },
+    switch_bits: step.switch_width(tables),
+    text_bits: run_width(table, units_in(table, run)),
   }
+}
 
-  link = step.link else return group
-  target = tables[link.target]
-  Segment {
-    ..group,
-    mode: target.name,
-    entry: match link.kind {
-      :latch => :latch
-      :shift => :shift
-      :counted(_) => :counted
-    },
-    switch_bits: table.width + count_width(link.kind),
-    text_bits: run_width(target, units_in(target, run)),
+fn entry_of(step: Step) -> Entry {
+  link = step.link else return :current
+  match link.kind {
+    :latch => :latch
+    :shift => :shift
+    :counted(_) => :counted
   }
 }
 

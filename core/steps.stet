@@ -21,22 +21,32 @@ pub fn last_mode(path: [Step]) -> Size {
   if path.last() is some(step) { step.next_mode() } else { 0 }
 }
 
+// The table that the step's characters are written in.
+pub fn Step.text_table(self, tables: [Table]) -> read Table {
+  proved require @text_mode() < tables.size
+
+  if @link is some(link) { tables[link.target] } else { tables[@mode] }
+}
+
+// The bits that come before the step's characters: a switch's code, and any count.
+pub fn Step.switch_width(self, tables: [Table]) -> Int {
+  proved require @mode < tables.size
+
+  link = @link else return 0
+  tables[@mode].width + count_width(link.kind)
+}
+
+// A step's bits are those of its switch, and then those of its run.
 pub fn Step.cost(self, tables: [Table], ruler: Ruler) -> Int {
   proved require @is_declared(tables, ruler.text), @end <= ruler.text.size
   claim never panics
   claim result == @bit_count(tables, ruler.text) and result <= 1 << 62
 
-  table = tables[@mode]
-  link = @link else {
-    return if table.is_utf8 { 8 * ruler.units(table, @start, @end) } else { table.width }
-  }
-
-  target = tables[link.target]
-  table.width + count_width(link.kind) + run_width(target, ruler.units(target, @start, @end))
+  table = @text_table(tables)
+  @switch_width(tables) + run_width(table, ruler.units(table, @start, @end))
 }
 
-// The bits that a switch spends on saying how many units follow.
-pub fn count_width(kind: SwitchKind) -> Width {
+fn count_width(kind: SwitchKind) -> Width {
   match kind {
     :latch | :shift => 0
     :counted(width) => width
