@@ -340,7 +340,7 @@ spec fn Scheme.is_padded(self, encoded: Encoded, text: [Char], filler: [u8]) -> 
         @tables, @distances, mode, encoded.bit_count, encoded.capacity, filler,
       )
       and fewest_latches.has_shortest_ending(
-        @tables, @distances, mode, message, encoded.bit_count, encoded.capacity, filler,
+        @tables, mode, message, encoded.bit_count, encoded.capacity, filler,
       )
   }
 }

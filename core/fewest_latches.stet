@@ -11,7 +11,6 @@ import ./tables { Link, Table, is_sound }
 // more of them, as far as there's room. Each whole byte of the container after that has the filler.
 pub spec fn has_shortest_ending(
   tables: [Table],
-  distances: [Size?],
   mode: Int,
   message: [Bool],
   bit_count: Int,
@@ -79,7 +78,7 @@ pub proof fn ending_is_shortest(
   require 0 <= mode < tables.size, 0 <= bit_count <= capacity <= message.size
   require message[bit_count..]
     == filled_padding(tables, distances, mode, bit_count, capacity, filler)
-  claim has_shortest_ending(tables, distances, mode, message, bit_count, capacity, filler)
+  claim has_shortest_ending(tables, mode, message, bit_count, capacity, filler)
 
   none_is_shorter(tables, distances, mode)
   if distances[mode] is some(distance) {
@@ -91,7 +90,7 @@ pub proof fn ending_is_shortest(
 spec fn way_taken(tables: [Table], distances: [Size?], mode: Int, count: Int) -> [Link] {
   decreases count
 
-  if count <= 0 or not (0 <= mode < tables.size == distances.size) { return [] }
+  if count <= 0 or not (0 <= mode < tables.size) or distances.size != tables.size { return [] }
   latch = next_latch(tables, distances, mode) else return []
   [latch] + way_taken(tables, distances, latch.target, count - 1)
 }
