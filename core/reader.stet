@@ -2,7 +2,7 @@
 
 import ./bits { Width, number_of }
 import ./groups
-import ./runs { group_bits, group_width, run_bits }
+import ./runs { group_bits, group_width, room_for, run_bits }
 import ./tables { Link, Table, is_sound }
 import ./utf8
 
@@ -91,33 +91,20 @@ fn read_step(tables: [Table], mode: Size, edit input: Input, edit text: List<Cha
     return none
   }
 
-  from_word = input.rest
   word = input.take_number(table.width)
   if table.end_code == word { return none }
   link = table.links.first_where(each_link => each_link.code == word) else {
-    if table.is_utf8 {
-      // The word isn't a code, so it's read again as a character's first byte.
-      input.rest = from_word
-      text.push(input.take_character(utf8.max_bytes))
-    } else {
-      text.append(groups.from_number(table, word, table.group_size) else fail :unknown_word)
-    }
-
+    _ = finish_group(table, word, room_for(table, table.group_size), edit input, edit text)
     return mode
   }
 
   target = tables[link.target]
-  count = match link.kind {
+  match link.kind {
     :latch => return link.target
-    :shift if target.is_utf8 => {
-      text.push(input.take_character(utf8.max_bytes))
-      return mode
-    }
-    :shift => 1
-    :counted(width) => input.take_number(width)
+    :shift => _ = read_group(target, room_for(target, 1), edit input, edit text)
+    :counted(width) => read_run(target, input.take_number(width), edit input, edit text)
   }
 
-  read_run(target, count, edit input, edit text)
   mode
 }
 
@@ -157,52 +144,80 @@ fn read_run(table: Table, count: Int, edit input: Input, edit text: List<Char>) 
         and input.rest[run_bits(table, left)..] == (old input.rest)[run_bits(table, count)..]
     }
 
-    if table.is_utf8 {
-      character = input.take_character(left)
-      text.push(character)
-      left -= character.utf8_size()
-    } else {
-      size = min(left, table.group_size)
-      number = input.take_number(group_width(table, size))
-      text.append(groups.from_number(table, number, size) else fail :unknown_word)
-      left -= size
-    }
+    left -= read_group(table, left, edit input, edit text)
   }
 }
 
-// Reads a character of at most `room` bytes of UTF-8. Each byte is judged before the next is looked
-// for, so that the first fault decides.
-fn Input.take_character(edit self, room: Int) -> Char fails Damage {
+// Reads a group of at most `room` units, and returns how many it had. In a UTF-8 mode, a group is
+// one character.
+inline fn read_group(table: Table, room: Int, edit input: Input, edit text: List<Char>) -> Size
+    fails Damage {
+  proved require room > 0
+
+  // A byte is quicker to read when its width is a constant.
+  if table.is_utf8 {
+    return finish_group(table, input.take_number(8), room, edit input, edit text)
+  }
+
+  number = input.take_number(group_width(table, min(room, table.group_size)))
+  finish_group(table, number, room, edit input, edit text)
+}
+
+// The same, once the group's first number has been read. That's all of a group from an alphabet,
+// and the first byte of a character in UTF-8.
+inline fn finish_group(
+  table: Table,
+  number: Int,
+  room: Int,
+  edit input: Input,
+  edit text: List<Char>,
+) -> Size fails Damage {
+  proved require room > 0, 0 <= number < 1 << table.width
+
+  if table.is_utf8 {
+    character = input.finish_character(u8(number), room)
+    text.push(character)
+    return character.utf8_size()
+  }
+
+  size = min(room, table.group_size)
+  text.append(groups.from_number(table, number, size) else fail :unknown_word)
+  size
+}
+
+// Reads the rest of a character that can have at most `room` bytes. Each byte is judged before the
+// next is looked for, so that the first fault decides.
+fn Input.finish_character(edit self, first_byte: u8, room: Int) -> Char fails Damage {
   claim @rest.size <= old @rest.size
   claim if fails reason {
-    character_meaning([], old @rest, room) fails found and found == reason
+    character_from([first_byte], old @rest, room) fails found and found == reason
   }
 
   claim if succeeds {
-    character_meaning([], old @rest, room) returns character
+    character_from([first_byte], old @rest, room) returns character
       and result == character
-      and @rest == (old @rest)[8 * result.utf8_size()..]
+      and @rest == (old @rest)[8 * (result.utf8_size() - 1)..]
   }
 
-  var bytes = List<u8>()
+  var bytes = List<u8>(), byte = first_byte
   loop {
-    // The bytes so far begin a character, and reading on from them ends as reading it all does.
+    // The earlier bytes begin a character, and reading on from here ends as reading it all does.
     invariant utf8.is_unfinished(bytes)
-    invariant if character_meaning(bytes, @rest, room) fails reason {
-      character_meaning([], old @rest, room) fails found and found == reason
+    invariant if character_from(bytes + [byte], @rest, room) fails reason {
+      character_from([first_byte], old @rest, room) fails found and found == reason
     }
 
-    invariant if character_meaning(bytes, @rest, room) returns character {
-      character_meaning([], old @rest, room) returns found and found == character
+    invariant if character_from(bytes + [byte], @rest, room) returns character {
+      character_from([first_byte], old @rest, room) returns found and found == character
     }
 
     decreases @rest.size
 
-    if bytes.size >= room { fail :unknown_word }
-    byte = u8(@take_number(8))
     if not utf8.can_follow(bytes, byte) { fail :unknown_word }
     bytes.push(byte)
     if utf8.finished(bytes) is some(character) { return character }
+    if bytes.size >= room { fail :unknown_word }
+    byte = u8(@take_number(8))
   }
 }
 
@@ -322,6 +337,12 @@ pub spec fn character_meaning(before: [u8], message: [Bool], room: Int) -> Char 
   bytes = before + [u8(number_of(message[..8]))]
   if not utf8.begins_character(bytes) { fail :unknown_word }
   utf8.character_for(bytes) else character_meaning(bytes, message[8..], room)
+}
+
+// The same, when the last of these bytes has been read but not yet judged.
+spec fn character_from(bytes: [u8], message: [Bool], room: Int) -> Char fails Damage {
+  if not utf8.begins_character(bytes) { fail :unknown_word }
+  utf8.character_for(bytes) else character_meaning(bytes, message, room)
 }
 
 pub spec fn could_be_padding(table: Table, part: [Bool]) -> Bool {

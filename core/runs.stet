@@ -47,6 +47,11 @@ pub fn Ruler.units(self, table: Table, start: Size, end: Size) -> Size {
   if table.is_utf8 { @offsets[end] - @offsets[start] } else { end - start }
 }
 
+// Returns the most units that this many characters can have.
+pub fn room_for(table: Table, size: Size) -> Int {
+  if table.is_utf8 { size * utf8.max_bytes } else { size }
+}
+
 // Returns the bits of a group. A full one takes a word, and a short one takes the fewest bits that
 // can hold it.
 pub fn group_width(table: Table, units: Size) -> Width {
