@@ -70,7 +70,7 @@ pub fn Scheme.new(declared: [Mode]) -> Scheme fails SchemeError {
 
   // What's proved of the tables is true of the modes that were declared.
   claim if succeeds { tables.stand_for(result.tables, declared) }
-  claim if succeeds and modes.reach_utf8(declared) { result.takes_any_text() }
+  claim if succeeds and modes.declare_fallback(declared) { tables.have_fallback(result.tables) }
 
   checked = checker.check(declared)
   Scheme { distances: distances.measure(checked), tables: checked }
@@ -372,7 +372,7 @@ spec fn Scheme.is_fewest(self, text: [Char], bit_count: Int) -> Bool {
 // No path writes the text, and the report is true.
 spec fn Scheme.is_fair_refusal(self, text: [Char], problem: Unencodable) -> Bool {
   (every path: List<Step> { not spells(@tables, text, path) })
-    and not @takes_any_text()
+    and not tables.have_fallback(@tables)
     and text.get(problem.position) == problem.character
     and is_size_in_bytes(problem.offset, text[..problem.position])
     and match problem.reason {
@@ -381,8 +381,6 @@ spec fn Scheme.is_fair_refusal(self, text: [Char], problem: Unencodable) -> Bool
         and steps.paths_stop_at(@tables, text, problem.position)
     }
 }
-
-spec fn Scheme.takes_any_text(self) -> Bool { tables.take_any_text(@tables) }
 
 spec fn Scheme.has(self, character: Char) -> Bool {
   any table in @tables { table.is_utf8 or table.alphabet.has(character) }

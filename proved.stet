@@ -1,6 +1,6 @@
 // The laws that are about more than one call. The package's users can't import this file.
 
-import ./core/modes { reach_utf8 }
+import ./core/modes { declare_fallback }
 import ./mixedmodes { Mode, Scheme, Unencodable }
 
 // Decoding returns the exact text.
@@ -48,14 +48,16 @@ pub proof fn filler_keeps_choices(scheme: Scheme, text: Str, capacities: [Size],
 // no text is refused for its characters.
 pub proof fn utf8_takes_any_text(modes: [Mode], text: Str, capacities: [Size], filler: [u8]) {
   claim if Scheme(modes) returns scheme {
-    if scheme.bits_needed(text) fails Unencodable(_) { not reach_utf8(modes) }
+    if scheme.bits_needed(text) fails Unencodable(_) { not declare_fallback(modes) }
   }
 
   claim if Scheme(modes) returns scheme {
-    if scheme.encode(text) fails Unencodable(_) { not reach_utf8(modes) }
+    if scheme.encode(text) fails Unencodable(_) { not declare_fallback(modes) }
   }
 
   claim if Scheme(modes) returns scheme {
-    if scheme.encode_to_fit(text, capacities, filler) fails Unencodable(_) { not reach_utf8(modes) }
+    if scheme.encode_to_fit(text, capacities, filler) fails Unencodable(_) {
+      not declare_fallback(modes)
+    }
   }
 }

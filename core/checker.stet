@@ -1,15 +1,15 @@
 // Checks a user's modes, and returns either their tables or a fault.
 
-import ./modes { Code, FieldWidth, Mode, ModeProblem, SchemeError, have_fault, reach_utf8 }
+import ./modes { Code, FieldWidth, Mode, ModeProblem, SchemeError, declare_fallback, have_fault }
 import ./tables {
-  Link, Table, are_distinct, codes_of, is_ascending, is_numbering, is_sound, lists_codes, stand_for,
-  take_any_text,
+  Link, Table, are_distinct, codes_of, have_fallback, is_ascending, is_numbering, is_sound,
+  lists_codes, stand_for,
 }
 
 // Returns a table for each mode, in the same order. A message starts in the first.
 pub fn check(modes: [Mode]) -> List<Table> fails SchemeError {
   claim if succeeds { is_sound(result) and stand_for(result, modes) }
-  claim if succeeds and reach_utf8(modes) { take_any_text(result) }
+  claim if succeeds and declare_fallback(modes) { have_fallback(result) }
   claim if fails fault { have_fault(modes, fault) }
   claim if succeeds {
     every fault: SchemeError { not have_fault(modes, fault) }

@@ -139,15 +139,16 @@ spec fn Mode.can_pad(self) -> Bool {
   @end_code is not none or any switch in @switches { switch.kind is :latch }
 }
 
-// The first mode is a UTF-8 mode, or has a switch to one that any character fits through.
-pub spec fn reach_utf8(modes: [Mode]) -> Bool {
+// A *fallback* is a way to write any character at all. The first mode is a UTF-8 mode, or else it
+// has a switch to one that the longest characters fit through.
+pub spec fn declare_fallback(modes: [Mode]) -> Bool {
   first = modes.first() else return false
   first.is_utf8 or any switch in first.switches {
-    fits_any_character(switch.kind)
+    carries_four_bytes(switch.kind)
       and any mode in modes { mode.is_utf8 and mode.name == switch.to }
   }
 }
 
-pub spec fn fits_any_character(kind: SwitchKind) -> Bool {
+pub spec fn carries_four_bytes(kind: SwitchKind) -> Bool {
   if kind is :counted(width) { width >= 3 } else { true }
 }

@@ -12,7 +12,7 @@ import ./steps {
   Step, Walk, allows, covers, is_path, mode_after, most_characters, most_units, path_bits,
   paths_stop_at, position_after, spells,
 }
-import ./tables { Link, Table, is_sound, take_any_text }
+import ./tables { Link, Table, have_fallback, is_sound }
 
 pub data Path { steps: List<Step>, cost: Size }
 
@@ -45,7 +45,7 @@ pub fn cheapest_path(tables: [Table], text: [Char]) -> Path fails Stuck {
     stuck.position < text.size and paths_stop_at(tables, text, stuck.position)
   }
 
-  claim if take_any_text(tables) { succeeds }
+  claim if have_fallback(tables) { succeeds }
 
   ruler = Ruler(text)
   var search = Search { tables, text, ruler, rows: [] }

@@ -278,12 +278,12 @@ spec fn leads_back_to(
 
 proof fn any_text_has_a_path(tables: [Table], text: [Char], rows: [Row]) {
   require is_filled(tables, text, rows), rows.size == text.size + 1, text.size <= 1 << 56
-  claim if take_any_text(tables) { is_reached(rows[text.size]) }
+  claim if have_fallback(tables) { is_reached(rows[text.size]) }
 
-  if take_any_text(tables) and tables[0].is_utf8 {
+  if have_fallback(tables) and tables[0].is_utf8 {
     goes_on(tables, text, rows, 0, none, text.size)
-  } else if take_any_text(tables)
-      and tables[0].links.first_where(link => link.takes_any_character(tables)) is some(link) {
+  } else if have_fallback(tables)
+      and tables[0].links.first_where(link => link.is_fallback(tables)) is some(link) {
     if link.kind is :latch {
       prove Step { mode: 0, link, start: 0, end: 0 }.is_legal(tables, text)
       goes_on(tables, text, rows, link.target, none, text.size)
@@ -298,9 +298,7 @@ proof fn goes_on(tables: [Table], text: [Char], rows: [Row], mode: Size, link: L
   require is_filled(tables, text, rows), rows.size == text.size + 1, end <= text.size
   require mode < tables.size, cell(rows, 0, mode) is not none
   require if link is some(switch) {
-    tables[mode].links.has(switch)
-      and switch.kind is not :latch
-      and switch.takes_any_character(tables)
+    tables[mode].links.has(switch) and switch.kind is not :latch and switch.is_fallback(tables)
   } else {
     tables[mode].is_utf8
   }

@@ -2,7 +2,7 @@
 
 import ./bits { Width }
 import ./modes {
-  Code, FieldWidth, GroupSize, Mode, SwitchKind, fits_any_character, is_used_by_utf8,
+  Code, FieldWidth, GroupSize, Mode, SwitchKind, carries_four_bytes, is_used_by_utf8,
 }
 
 // A switch whose target is a position in the list of tables.
@@ -103,14 +103,14 @@ pub spec fn Table.can_pad(self) -> Bool {
   @end_code is not none or any link in @links { link.kind is :latch }
 }
 
-// Every character can be written from the first mode, in UTF-8.
-pub spec fn take_any_text(tables: [Table]) -> Bool {
+// The tables have a way to write any character, as `modes.declare_fallback` says of the modes.
+pub spec fn have_fallback(tables: [Table]) -> Bool {
   first = tables.first() else return false
-  first.is_utf8 or any link in first.links { link.takes_any_character(tables) }
+  first.is_utf8 or any link in first.links { link.is_fallback(tables) }
 }
 
-pub spec fn Link.takes_any_character(self, tables: [Table]) -> Bool {
-  fits_any_character(@kind) and @target < tables.size and tables[@target].is_utf8
+pub spec fn Link.is_fallback(self, tables: [Table]) -> Bool {
+  carries_four_bytes(@kind) and @target < tables.size and tables[@target].is_utf8
 }
 
 // The tables say just what the user declared.
