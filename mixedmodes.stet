@@ -4,6 +4,7 @@ pub module
 
 import ./core/bits
 import ./core/checker
+import ./core/code_points { has_characters }
 import ./core/distances
 import ./core/faithful
 import ./core/fewest_latches
@@ -248,12 +249,7 @@ pub fn Scheme.decode_bits(self, bytes: [u8], bit_count: Size) -> Text fails Dama
   characters = reader.read(@tables, input[..bit_count])
   proof faithful.writes_back(@tables, characters, [], input[..bit_count])
   decoded = Text.from_chars(characters)
-  prove every text: Text {
-    if utf8_chars(decoded) == utf8_chars(text) { decoded == text }
-  } by {
-    utf8_back(decoded, text)
-  }
-
+  proof code_points.text_is_unique(decoded, characters)
   decoded
 }
 
@@ -295,13 +291,13 @@ fn Unencodable.at(text: [Char], position: Size, reason: Reason) -> Unencodable {
 spec fn Scheme.means(self, bytes: [u8], bit_count: Int, text: Str) -> Bool {
   0 <= bit_count <= 8 * bytes.size
     and reader.meaning(@tables, 0, bits.bits_of(bytes)[..bit_count]) is some(characters)
-    and characters.map(character => Int(u32(character))) == utf8_chars(text)
+    and has_characters(text, characters)
 }
 
 // Those bits are one of the ways to write this text, though maybe not the cheapest.
 spec fn Scheme.is_writing_of(self, bytes: [u8], bit_count: Size, text: Str) -> Bool {
   bit_count <= 8 * bytes.size and any characters: List<Char> {
-    characters.map(character => Int(u32(character))) == utf8_chars(text)
+    has_characters(text, characters)
       and faithful.is_writing_of(@tables, characters, bits.bits_of(bytes)[..bit_count])
   }
 }
@@ -355,8 +351,7 @@ spec fn Scheme.stops_in(self, encoded: Encoded, text: [Char], mode: Int) -> Bool
 // The segments spell the text, and their bits come to the total.
 spec fn Encoded.adds_up(self, text: [Char]) -> Bool {
   @segments.sum(segment => segment.switch_bits + segment.text_bits) == @bit_count
-    and @segments.flat_map(segment => utf8_chars(segment.text))
-      == text.map(character => Int(u32(character)))
+    and segments.spell(@segments, text)
 }
 
 // Some path through the modes writes the text in this many bits, and none does in fewer.
@@ -387,7 +382,5 @@ spec fn Scheme.has(self, character: Char) -> Bool {
 }
 
 spec fn is_size_in_bytes(size: Int, characters: [Char]) -> Bool {
-  any text: Text {
-    utf8_chars(text) == characters.map(character => Int(u32(character))) and text.size == size
-  }
+  any text: Text { has_characters(text, characters) and text.size == size }
 }

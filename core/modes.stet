@@ -1,6 +1,7 @@
 // What a user declares: modes, the switches between them, and what can be wrong with those.
 
 import ./bits
+import ./code_points
 import ./quoting { quote }
 
 pub type FieldWidth = Int where 1 <= it <= bits.max_width
@@ -103,9 +104,9 @@ pub spec fn has_problem(modes: [Mode], position: Int, problem: ModeProblem) -> B
 
 // These are the problems that don't depend on the other modes.
 pub spec fn Mode.has_own_problem(self, problem: ModeProblem) -> Bool {
-  characters = utf8_chars(@alphabet)
+  characters = code_points.of_text(@alphabet)
   match problem {
-    :repeated_character(character) => has_twice(characters, Int(u32(character)))
+    :repeated_character(character) => has_twice(characters, code_points.of_character(character))
     :repeated_code(code) => @codes().count_of(code) > 1
     :code_too_wide(code) => @codes().has(code) and code >= 1 << @width
     :too_narrow => characters.size.power(@group_size) + @codes().size > 1 << @width

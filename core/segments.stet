@@ -4,6 +4,7 @@ part segments_proof
 
 import unicode
 import ./bits { field }
+import ./code_points { has_characters }
 import ./quoting { quote }
 import ./runs { run_width, units_for, units_in }
 import ./steps { Step, is_path, mode_after, position_after, spells }
@@ -113,6 +114,11 @@ pub fn format(segments: [Segment]) -> Text {
 
 // ## What the claims are written in
 
+// One after another, the segments' texts have just these characters.
+pub spec fn spell(segments: [Segment], text: [Char]) -> Bool {
+  segments.flat_map(segment => code_points.of_text(segment.text)) == code_points.of_characters(text)
+}
+
 // The segments account for every character of the text and every bit of the message, in order, and
 // leave the message in this mode.
 pub spec fn account_for(
@@ -171,7 +177,7 @@ spec fn Segment.describes(
 // The segment is these characters in this mode, and `body` is their groups.
 spec fn Segment.is_run(self, table: Table, run: [Char], body: [Bool]) -> Bool {
   @mode == table.name
-    and utf8_chars(@text) == run.map(character => Int(u32(character)))
+    and has_characters(@text, run)
     and table.has_all(run)
     and body == run_encoding(table, run)
     and @text_bits == body.size

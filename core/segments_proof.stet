@@ -103,8 +103,7 @@ pub proof fn add_up(
   require account_for(tables, segments, text, message, mode)
   decreases segments.size
   claim segments.sum(segment => segment.switch_bits + segment.text_bits) == message.size
-  claim segments.flat_map(segment => utf8_chars(segment.text))
-    == text.map(character => Int(u32(character)))
+  claim spell(segments, text)
 
   if segments.last() is some(last) {
     spec earlier = segments[..segments.size - 1]
@@ -112,8 +111,7 @@ pub proof fn add_up(
     prove every before in 0..tables.size {
       if account_for(tables, earlier, text[..last.position], message[..start], before) {
         earlier.sum(segment => segment.switch_bits + segment.text_bits) == start
-          and earlier.flat_map(segment => utf8_chars(segment.text))
-            == text[..last.position].map(character => Int(u32(character)))
+          and spell(earlier, text[..last.position])
       }
     } by {
       add_up(tables, earlier, text[..last.position], message[..start], before)

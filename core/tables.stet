@@ -1,6 +1,7 @@
 // A table is a mode that has been checked, in the form that writing and reading use.
 
 import ./bits { Width }
+import ./code_points { has_characters }
 import ./modes {
   Code, FieldWidth, GroupSize, Mode, SwitchKind, carries_four_bytes, is_used_by_utf8,
 }
@@ -127,7 +128,7 @@ pub spec fn Table.stands_for(self, mode: Mode, modes: [Mode]) -> Bool {
 pub spec fn Table.has_shape_of(self, mode: Mode) -> Bool {
   @name == mode.name
     and @width == mode.width
-    and @alphabet.map(character => Int(u32(character))) == utf8_chars(mode.alphabet)
+    and has_characters(mode.alphabet, @alphabet)
     and @group_size == mode.group_size
     and @end_code == mode.end_code
     and @is_utf8 == mode.is_utf8
