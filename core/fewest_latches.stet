@@ -145,17 +145,28 @@ pub proof fn ties_go_to_the_first(
   require mode < tables.size, earlier < taken < tables[mode].links.size
   require next_latch(tables, distances, mode) == tables[mode].links[taken]
   require tables[mode].links[earlier].kind is :latch
-  claim any way: List<Link> {
-    is_way(tables, tables[mode].links[taken].target, way) and every other: List<Link> {
-      if is_way(tables, tables[mode].links[earlier].target, other) { other.size > way.size }
-    }
-  }
 
   spec passed = tables[mode].links[earlier]
   spec target = tables[mode].links[taken].target
+  claim any route: Route { is_better(tables, target, route.latches, passed.target) }
+
   latch_adds_one(tables, distances, mode, passed)
   none_is_shorter(tables, distances, passed.target)
 
   // The way that beats them all is the one that padding goes on to take.
-  if distances[target] is some(distance) { way_is_taken(tables, distances, target, distance, 0) }
+  if distances[target] is some(distance) {
+    spec route = Route { latches: way_taken(tables, distances, target, distance) }
+    way_is_taken(tables, distances, target, distance, 0)
+    prove is_better(tables, target, route.latches, passed.target)
+  }
+}
+
+// Latches that are never built, so they needn't be shown to fit in a List.
+spec data Route { latches: List<Link> }
+
+// It's a way from this mode, and has fewer latches than any way from the rival has.
+spec fn is_better(tables: [Table], mode: Int, way: [Link], rival: Int) -> Bool {
+  is_way(tables, mode, way) and every other: List<Link> {
+    if is_way(tables, rival, other) { other.size > way.size }
+  }
 }

@@ -79,7 +79,7 @@ fn put_ending(
 // Returns the latch that an ending takes from a mode with no end code. It's the first that gets
 // nearer to one or, if no latches lead to one, the first of all.
 pub fn next_latch(tables: [Table], distances: [Size?], mode: Int) -> Link? {
-  proved require 0 <= mode < tables.size, distances.size == tables.size
+  require 0 <= mode < tables.size, distances.size == tables.size
 
   distance = distances[mode] else return tables[mode].first_latch()
   tables[mode].links.first_where(

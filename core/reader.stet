@@ -172,7 +172,7 @@ inline fn finish_group(
   edit input: Input,
   edit text: List<Char>,
 ) -> Size fails Damage {
-  proved require room > 0, 0 <= number < 1 << table.width
+  proved require room > 0, number >= 0, if table.is_utf8 { number < 256 }
 
   if table.is_utf8 {
     character = input.finish_character(u8(number), room)

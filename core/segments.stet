@@ -6,9 +6,10 @@ import unicode
 import ./bits { field }
 import ./code_points { has_characters }
 import ./quoting { quote }
-import ./runs { run_width, units_for, units_in }
+import ./runs { run_bits, run_width, units_for, units_in }
 import ./steps { Step, is_path, mode_after, position_after, spells }
 import ./tables { Table }
+import ./utf8
 import ./writer { path_encoding, run_encoding, step_encoding }
 
 // Some characters in one mode, with the switch that led there.
@@ -76,7 +77,7 @@ fn of_step(tables: [Table], text: [Char], step: Step) -> Segment {
 
   table = step.text_table(tables)
   run = text[step.start..step.end]
-  Segment {
+  segment = Segment {
     mode: table.name,
     entry: entry_of(step),
     text: Text.from_chars(run),
@@ -84,6 +85,9 @@ fn of_step(tables: [Table], text: [Char], step: Step) -> Segment {
     switch_bits: step.switch_width(tables),
     text_bits: run_width(table, units_in(table, run)),
   }
+
+  proof describes_step(tables, text, step, segment)
+  segment
 }
 
 fn entry_of(step: Step) -> Entry {

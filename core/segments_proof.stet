@@ -17,6 +17,25 @@ spec fn Segment.is_step(self, tables: [Table], text: [Char], step: Step) -> Bool
     )
 }
 
+proof fn describes_step(tables: [Table], text: [Char], step: Step, segment: Segment) {
+  require step.is_legal(tables, text)
+
+  spec table = tables[step.text_mode()]
+  spec run = text[step.start..step.end]
+
+  require segment.mode == table.name and segment.entry == entry_of(step)
+  require has_characters(segment.text, run) and segment.position == step.start
+  require segment.switch_bits == step.switch_width(tables)
+  require segment.text_bits == run_bits(table, units_for(table, run))
+
+  claim segment.is_step(tables, text, step)
+
+  spec message = step_encoding(tables, text, step)
+  utf8.offsets_measure(text, step.start, step.end)
+  prove message[segment.switch_bits..] == run_encoding(table, run)
+  prove segment.is_run(table, run, message[segment.switch_bits..])
+}
+
 proof fn prefix_is_no_longer(tables: [Table], text: [Char], path: [Step], count: Int) {
   require 0 <= count <= path.size
   claim path_encoding(tables, text, path[..count]).size <= path_encoding(tables, text, path).size
