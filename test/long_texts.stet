@@ -1,37 +1,16 @@
 // Packs texts and fills containers that are far longer than a label, and prints how long each
 // takes.
 
-import mixedmodes { Mode, Scheme, counted, latch, utf8_mode }
+import mixedmodes { Mode, Scheme, latch }
+import ../tests/samples { counted_utf8, qr }
 
 data Wrong { what: Text }
-
-// The modes of the largest QR codes, which have the longest counts.
-fn large_qr() -> Scheme {
-  switches = [
-    counted(1, to: "numeric", count_width: 14),
-    counted(2, to: "alphanumeric", count_width: 13),
-    counted(4, to: "byte", count_width: 16),
-  ]
-
-  capitals = "0123456789ABCDEFGHIJKLMNOPQRSTUVWXYZ $%*+-./:"
-  Scheme([
-    Mode { name: "header", width: 4, switches, end_code: 0 },
-    Mode { name: "numeric", width: 10, alphabet: "0123456789", group_size: 3 },
-    Mode { name: "alphanumeric", width: 11, alphabet: capitals, group_size: 2 },
-    Mode { name: "byte", width: 8, alphabet: Text.from_latin1(List.filled_by(256, i => u8(i))) },
-  ])
-}
 
 fn teleprinter() -> Scheme {
   Scheme([
     Mode { name: "letters", width: 3, alphabet: "ABCDEFG", switches: [latch(7, to: "figures")] },
     Mode { name: "figures", width: 3, alphabet: "1234567", switches: [latch(7, to: "letters")] },
   ])
-}
-
-fn counted_utf8(count_width: Int) -> Scheme {
-  switches = [counted(4, to: "bytes", count_width)]
-  Scheme([Mode { name: "header", width: 4, switches, end_code: 0 }, utf8_mode("bytes")])
 }
 
 fn check(what: Str, scheme: Scheme, text: Str, capacity: Size) {
@@ -44,7 +23,7 @@ fn check(what: Str, scheme: Scheme, text: Str, capacity: Size) {
 // "hi" and the end code take four bytes, so all the others are spare.
 fn check_filler(what: Str, filler: [u8], byte_count: Size) {
   start = Clock.monotonic()
-  scheme = counted_utf8(8)
+  scheme = Scheme(counted_utf8(8))
   bytes = scheme.encode_to_fit("hi", [8 * byte_count], filler).bytes
   is_filled = bytes[4..].chunks(filler.size).all(chunk => filler.starts_with(chunk))
   if bytes.size != byte_count or not is_filled or scheme.decode(bytes) != "hi" {
@@ -70,13 +49,18 @@ fn check_chain(what: Str, mode_count: Size) {
 
 fn main() {
   // The standard gives 7,089 digits as the most that fit in the 23,648 bits of version 40.
-  check("the fullest QR code", large_qr(), "7".repeat(7089), 23_648)
+  check("the fullest QR code", Scheme(qr([14, 13, 16])), "7".repeat(7089), 23_648)
   check("a million characters", teleprinter(), "AB12".repeat(250_000), 3 * (1_500_000 - 1))
 
   // A count of 20 bits holds 262,143 of these, so they take four segments.
   emoji = "😀".repeat(1_000_000)
-  check("a million emoji, in counts that fill", counted_utf8(20), emoji, 4 * (4 + 20) + 32_000_000)
-  check("a million emoji, in one count", counted_utf8(62), emoji, 4 + 62 + 32_000_000)
+  check(
+    "a million emoji, in counts that fill",
+    Scheme(counted_utf8(20)),
+    emoji,
+    4 * (4 + 20) + 32_000_000,
+  )
+  check("a million emoji, in one count", Scheme(counted_utf8(62)), emoji, 4 + 62 + 32_000_000)
 
   check_filler("ten million bytes of a short filler", [0xec, 0x11], 10_000_000)
   check_filler(

@@ -1,6 +1,6 @@
 // How many bits a text takes, and which texts are refused.
 
-import mixedmodes { Mode, Scheme, Unencodable, counted, latch, shift }
+import mixedmodes { Mode, Scheme, Unencodable, latch, shift }
 import ./drawn { Scale, draw }
 import ./model
 import ./samples { labels, qr, upper }

@@ -1,8 +1,9 @@
 // Choosing a container, and filling it.
 
-import mixedmodes { Mode, Scheme, TooLong, Unencodable, latch }
+import mixedmodes { Scheme, TooLong, Unencodable }
 import ./drawn { Scale, draw }
-import ./samples { bytes_of, labels, qr }
+import ./helpers { bytes_of }
+import ./samples { labels, letters_and_figures, qr }
 
 test "the smallest container that fits is chosen, in whatever order they're given" {
   encoded = Scheme(labels()).encode_to_fit("ABC", [64, 8, 32, 14, 32])
@@ -37,11 +38,7 @@ test "padding latches to a mode that has an end code" {
 }
 
 test "with no end code anywhere, padding is latches all the way" {
-  scheme = Scheme([
-    Mode { name: "letters", width: 2, alphabet: "abc", switches: [latch(3, to: "figures")] },
-    Mode { name: "figures", width: 3, alphabet: "1234567", switches: [latch(2, to: "letters")] },
-  ])
-
+  scheme = Scheme(letters_and_figures())
   encoded = scheme.encode_to_fit("b", [13])
   expect encoded.bytes == bytes_of("01 11 010 11 010 11 01")
   expect scheme.decode(encoded.bytes) == "b"

@@ -3,8 +3,9 @@
 import mixedmodes { Damaged, Mode, Scheme, counted, latch, shift }
 import random
 import ./drawn { Scale, draw }
+import ./helpers { bytes_of, from_hex }
 import ./layout { digits_of }
-import ./samples { bytes_of, counted_utf8, from_hex, labels, latched_utf8, lone_utf8, qr, upper }
+import ./samples { counted_utf8, labels, latched_utf8, lone_utf8, qr, upper }
 
 test "a label with every kind of switch reads back" {
   scheme = Scheme(labels())

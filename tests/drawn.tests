@@ -2,6 +2,7 @@
 
 import mixedmodes { Mode, Switch, counted, latch, shift, utf8_mode }
 import random
+import ./model { named }
 
 // Small samples are crowded with ties and dead ends. Large ones reach the limits of words, groups
 // and counts. Each comes with alphabets alone, and with at least one UTF-8 mode.
@@ -44,6 +45,27 @@ fn with_utf8(edit rng: random.Rng, take modes: List<Mode>) -> List<Mode> {
   modes
 }
 
+// Half of the modes that have a latch go without an end code. The others need one to pad with.
+fn finish_mode(
+  edit rng: random.Rng,
+  number: Int,
+  width: Int,
+  alphabet: [Char],
+  group_size: Int,
+  switches: [Switch],
+  spare_code: Int,
+) -> Mode {
+  has_end_code = rng.below(2) == 0 or not switches.any(switch => switch.kind is :latch)
+  Mode {
+    name: "mode {number}",
+    width,
+    alphabet: Text.from_chars(alphabet),
+    group_size,
+    switches,
+    end_code: if has_end_code { spare_code } else { none },
+  }
+}
+
 // ## Small samples
 
 const letters = ['a', 'b', 'c', 'é']
@@ -74,15 +96,7 @@ fn small_mode(edit rng: random.Rng, number: Int, mode_count: Int) -> Mode {
     }
   })
 
-  has_end_code = rng.below(2) == 0 or not switches.any(switch => switch.kind is :latch)
-  Mode {
-    name: "mode {number}",
-    width,
-    alphabet: Text.from_chars(alphabet),
-    group_size,
-    switches,
-    end_code: if has_end_code { codes[switch_count] } else { none },
-  }
+  finish_mode(edit rng, number, width, alphabet, group_size, switches, codes[switch_count])
 }
 
 // Returns up to twelve of the characters that `small_modes` uses, often with runs.
@@ -134,15 +148,7 @@ fn large_mode(edit rng: random.Rng, number: Int, mode_count: Int) -> Mode {
     }
   })
 
-  has_end_code = rng.below(2) == 0 or not switches.any(switch => switch.kind is :latch)
-  Mode {
-    name: "mode {number}",
-    width,
-    alphabet: Text.from_chars(alphabet),
-    group_size,
-    switches,
-    end_code: if has_end_code { codes[switch_count] } else { none },
-  }
+  finish_mode(edit rng, number, width, alphabet, group_size, switches, codes[switch_count])
 }
 
 // Wanders through the modes until it has about `size` characters, so that there's a path for most
@@ -154,7 +160,7 @@ fn long_text(edit rng: random.Rng, modes: [Mode], size: Int) -> Text {
     add_run(edit rng, edit text, mode, mode.group_size * rng.below(3))
 
     switch = mode.switches[rng.below(mode.switches.size)]
-    target = modes.first_where(other => other.name == switch.to) else panic("no such mode")
+    target = named(modes, switch.to)
     match switch.kind {
       :latch => mode = target
       :shift => add_run(edit rng, edit text, target, 1)

@@ -3,8 +3,9 @@
 import json
 import mixedmodes { Encoded, Mode, Scheme, Segment }
 import ./drawn { Scale, draw }
+import ./helpers { every_character }
 import ./model
-import ./samples { every_character, labels, qr }
+import ./samples { labels, qr }
 
 test "each kind of segment is explained" {
   expect Scheme(labels()).encode_to_fit("BIN#A4217/é😀 ofX", [64, 128]).explain() == """
@@ -48,7 +49,7 @@ test "the bits up to the end of each segment decode to the text up to there" (se
     var so_far = "", bit_count = 0, lasting = modes[0].name
     for segment in encoded.segments {
       expect segment.position == so_far.char_count()
-      mode = modes.first_where(declared => declared.name == segment.mode) else panic("no such mode")
+      mode = model.named(modes, segment.mode)
       expect segment.text.char_list().all(character => model.has(mode, character))
       if segment.entry is :latch { lasting = segment.mode }
       if segment.entry is :current { expect segment.mode == lasting and segment.switch_bits == 0 }

@@ -1,22 +1,16 @@
 // Filling a container's spare bytes.
 
-import mixedmodes { Encoded, Mode, Scheme, TooLong, latch, utf8_mode }
+import mixedmodes { Encoded, Mode, Scheme, TooLong, utf8_mode }
 import ./drawn { Scale, draw }
+import ./helpers { filled, from_hex }
 import ./layout { digits_of }
 import ./model
-import ./samples { from_hex, labels, lone_utf8, qr, upper }
+import ./samples { labels, letters_and_figures, lone_utf8, qr, upper }
 
 // A QR code's modes, with its bytes in UTF-8.
 fn qr_scheme() -> Scheme { Scheme(qr()[..3] + [utf8_mode("byte")]) }
 
 fn capitals() -> Scheme { Scheme([upper()]) }
-
-// Returns a container's bytes in hex, and checks that they read back.
-pub fn filled(scheme: Scheme, text: Str, capacity: Size, filler: Str) -> Text {
-  bytes = scheme.encode_to_fit(text, [capacity], from_hex(filler)).bytes
-  expect scheme.decode(bytes) == text
-  bytes.map(byte => byte.hex(2).upper_ascii()).join(" ")
-}
 
 test "the smallest container is filled, and the explanation counts the filler as padding" {
   encoded = qr_scheme().encode_to_fit("HELLO WORLD", [72, 104, 128], filler: [0xec, 0x11])
@@ -91,11 +85,7 @@ test "a filler waits for the latches that lead to an end code" {
 }
 
 test "padding that's latches all the way leaves no byte spare" {
-  scheme = Scheme([
-    Mode { name: "letters", width: 2, alphabet: "abc", switches: [latch(3, to: "figures")] },
-    Mode { name: "figures", width: 3, alphabet: "1234567", switches: [latch(2, to: "letters")] },
-  ])
-
+  scheme = Scheme(letters_and_figures())
   expect filled(scheme, "b", 32, "EC 11") == "75 AD 6B 5A"
 }
 

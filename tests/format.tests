@@ -2,8 +2,9 @@
 
 import mixedmodes { Mode, Scheme, latch }
 import ./drawn { Scale, draw }
+import ./helpers { bytes_of }
 import ./layout { digits_of }
-import ./samples { bytes_of, labels, qr }
+import ./samples { labels, qr }
 
 test "the numeric and alphanumeric examples in the QR code standard" {
   numeric = Scheme(qr()).encode("01234567")

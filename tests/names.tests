@@ -2,8 +2,8 @@
 
 import json
 import mixedmodes { Mode, Scheme, SchemeError }
-import ./samples { every_character, tags }
-import ./schemes { refusal }
+import ./helpers { every_character, refusal }
+import ./samples { tags }
 
 test "a switch's target is given as a JSON string" {
   var modes = tags()

@@ -2,7 +2,7 @@
 
 import mixedmodes { Mode, Scheme, Switch, counted, latch, shift, utf8_mode }
 import ./drawn { maze }
-import ./fillers { filled }
+import ./helpers { filled }
 import ./layout { digits_of }
 import ./model
 import ./samples { tags, upper }

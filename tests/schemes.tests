@@ -6,16 +6,12 @@ import mixedmodes {
 }
 import random
 import ./drawn { Scale, draw }
+import ./helpers { refusal }
 import ./layout { codes }
 import ./samples { upper }
 
 fn digits() -> Mode {
   Mode { name: "digits", width: 4, alphabet: "0123456789", end_code: 15 }
-}
-
-pub fn refusal(modes: [Mode]) -> Text {
-  _ = Scheme(modes) catch problem { return "{problem}" }
-  "accepted"
 }
 
 test "a scheme needs modes, with different names" {

@@ -1,15 +1,13 @@
 // Labels as they were written by the first version. Somebody may still have them, so they have to
-// read the same for good. Add to them, but don't change them or the modes in samples.tests.
+// read the same for good. Add to them, but don't change them or the modes in samples.stet.
 //
 // They're only decoded, since the encoder may break a tie between two paths another way.
 
-import codec
 import mixedmodes { Mode, Scheme }
+import ./helpers { from_hex }
 import ./samples { labels, qr, tags }
 
-fn read(modes: [Mode], hex: Str) -> Text {
-  Scheme(modes).decode(codec.from_hex(hex) else panic("not hex"))
-}
+fn read(modes: [Mode], hex: Str) -> Text { Scheme(modes).decode(from_hex(hex)) }
 
 test "stored labels still read" {
   (hex, text) = each(

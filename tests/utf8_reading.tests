@@ -1,7 +1,8 @@
 // Reading a UTF-8 mode's bytes, whether they're valid or not.
 
 import mixedmodes { Damaged, Scheme }
-import ./samples { bytes_of, counted_utf8, from_hex, latched_utf8, lone_utf8 }
+import ./helpers { bytes_of, from_hex }
+import ./samples { counted_utf8, latched_utf8, lone_utf8 }
 
 test "characters are read after a count, a shift or a latch" {
   expect Scheme(counted_utf8()).decode(from_hex("40 3E 28 2A C0")) == "€"

@@ -1,7 +1,8 @@
 // Writing in UTF-8 modes, and weighing them against the others.
 
 import mixedmodes { Mode, Scheme, Segment, Unencodable, counted, latch, shift, utf8_mode }
-import ./samples { counted_utf8, from_hex, latched_utf8, lone_utf8 }
+import ./helpers { from_hex }
+import ./samples { counted_utf8, latched_utf8, lone_utf8 }
 
 test "a count before a UTF-8 mode counts bytes, and positions count characters" {
   scheme = Scheme(counted_utf8())

@@ -1,11 +1,10 @@
-// Modes for the other tests to use.
+// Modes for the tests to use. It isn't a .tests file, since the scripts in test/ use them too.
 
-import codec
-import mixedmodes { Mode, Switch, counted, latch, shift, utf8_mode }
+import mixedmodes { FieldWidth, Mode, Switch, counted, latch, shift, utf8_mode }
 
 // The numeric, alphanumeric and byte modes of a QR code, with the counts of versions 1 to 9 unless
 // others are given.
-pub fn qr(count_widths: [Int; 3] = [10, 9, 8]) -> List<Mode> {
+pub fn qr(count_widths: [FieldWidth; 3] = [10, 9, 8]) -> List<Mode> {
   switches: List<Switch> = [
     counted(1, to: "numeric", count_width: count_widths[0]),
     counted(2, to: "alphanumeric", count_width: count_widths[1]),
@@ -84,8 +83,16 @@ pub fn tags() -> List<Mode> {
   ]
 }
 
+// Neither has an end code, so padding is latches all the way.
+pub fn letters_and_figures() -> List<Mode> {
+  [
+    Mode { name: "letters", width: 2, alphabet: "abc", switches: [latch(3, to: "figures")] },
+    Mode { name: "figures", width: 3, alphabet: "1234567", switches: [latch(2, to: "letters")] },
+  ]
+}
+
 // Like a QR code's modes, with UTF-8 after a count of this many bits.
-pub fn counted_utf8(count_width: Int = 8) -> List<Mode> {
+pub fn counted_utf8(count_width: FieldWidth = 8) -> List<Mode> {
   switches = [counted(1, to: "digits", count_width: 10), counted(4, to: "bytes", count_width)]
   [
     Mode { name: "header", width: 4, switches, end_code: 0 },
@@ -110,24 +117,3 @@ pub fn latched_utf8() -> List<Mode> {
 }
 
 pub fn lone_utf8() -> List<Mode> { [utf8_mode("bytes", end_code: 255)] }
-
-pub fn every_character() -> Text {
-  Text.from_chars(
-    List.filled_by(0x11_0000, number => number).filter_map(number => Char.of(u32(number)))
-  )
-}
-
-// Returns the bytes for some hex, which may have spaces.
-pub fn from_hex(hex: Str) -> List<u8> { codec.from_hex(hex.replace(" ", "")) else panic("not hex") }
-
-// Returns the bytes for a text of 0s and 1s, which may have spaces. A last byte that's short is
-// filled with zeros.
-pub fn bytes_of(digits: Str) -> List<u8> {
-  var bytes = List<u8>()
-  for i, digit in digits.replace(" ", "").bytes {
-    if i % 8 == 0 { bytes.push(0) }
-    if digit == '1' { bytes[i / 8] |= u8(0x80 >> (i % 8)) }
-  }
-
-  bytes
-}
