@@ -3,7 +3,7 @@
 import mixedmodes { Scheme, TooLong, Unencodable }
 import ./drawn { Scale, draw }
 import ./helpers { bytes_of }
-import ./samples { labels, letters_and_figures, qr }
+import ./samples { labels, qr }
 
 test "the smallest container that fits is chosen, in whatever order they're given" {
   encoded = Scheme(labels()).encode_to_fit("ABC", [64, 8, 32, 14, 32])
@@ -30,18 +30,6 @@ test "a text that ends in the character whose word is all zeros isn't lengthened
   scheme = Scheme(labels())
   text = "A".repeat(each(0..10))
   expect scheme.decode(scheme.encode_to_fit(text, [48]).bytes) == text
-}
-
-test "padding latches to a mode that has an end code" {
-  expect Scheme(labels()).encode_to_fit("a", [32]).bytes
-    == bytes_of("11011 00001 11111 1100100 11111 00000")
-}
-
-test "with no end code anywhere, padding is latches all the way" {
-  scheme = Scheme(letters_and_figures())
-  encoded = scheme.encode_to_fit("b", [13])
-  expect encoded.bytes == bytes_of("01 11 010 11 010 11 01")
-  expect scheme.decode(encoded.bytes) == "b"
 }
 
 test "the capacities of a version 1 QR code, at its lowest error correction" {

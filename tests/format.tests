@@ -32,25 +32,6 @@ test "characters take the words that the codes leave" {
   expect scheme.encode("abcde").bytes == bytes_of("001 010 101 110 111 1")
 }
 
-test "padding is the end code and zeros, or latches where there's no end code" {
-  scheme = Scheme(labels())
-  expect scheme.encode("").bytes == []
-  expect scheme.encode("AB").bytes == bytes_of("00000 00001 11111 0")
-  expect scheme.encode("a").bytes == bytes_of("11011 00001 11111 1")
-
-  // These fill their bytes, so they have no padding at all.
-  expect scheme.encode("#").bytes == bytes_of("11101 011")
-}
-
-test "the padding takes an end code before any latch" {
-  scheme = Scheme([
-    Mode { name: "a", width: 3, switches: [latch(6, to: "b"), latch(1, to: "a")] },
-    Mode { name: "b", width: 2, switches: [latch(1, to: "a")], end_code: 2 },
-  ])
-
-  expect scheme.encode_to_fit("", [8]).bytes == bytes_of("110 10 000")
-}
-
 test "a second reader finds the text, the segments and then the padding" (seed: u64, spare: u8) {
   sample = draw(seed, each(Scale.all))
   scheme = Scheme(sample.modes)

@@ -1,11 +1,11 @@
-// Which latches the padding takes.
+// What the padding is, and which latches it takes.
 
 import mixedmodes { Mode, Scheme, Switch, counted, latch, shift, utf8_mode }
 import ./drawn { maze }
-import ./helpers { filled }
+import ./helpers { bytes_of, filled }
 import ./layout { digits_of }
 import ./model
-import ./samples { tags, upper }
+import ./samples { labels, letters_and_figures, tags, upper }
 
 // From "a", "b" is a longer way to an end code than "c" or "d".
 fn fork(switches: [Switch]) -> List<Mode> {
@@ -15,6 +15,37 @@ fn fork(switches: [Switch]) -> List<Mode> {
     Mode { name: "c", width: 4, alphabet: "+-", end_code: 14 },
     Mode { name: "d", width: 4, alphabet: "*/", end_code: 15 },
   ]
+}
+
+test "padding is the end code and zeros, or latches where there's no end code" {
+  scheme = Scheme(labels())
+  expect scheme.encode("").bytes == []
+  expect scheme.encode("AB").bytes == bytes_of("00000 00001 11111 0")
+  expect scheme.encode("a").bytes == bytes_of("11011 00001 11111 1")
+
+  // These fill their bytes, so they have no padding at all.
+  expect scheme.encode("#").bytes == bytes_of("11101 011")
+}
+
+test "the padding takes an end code before any latch" {
+  scheme = Scheme([
+    Mode { name: "a", width: 3, switches: [latch(6, to: "b"), latch(1, to: "a")] },
+    Mode { name: "b", width: 2, switches: [latch(1, to: "a")], end_code: 2 },
+  ])
+
+  expect scheme.encode_to_fit("", [8]).bytes == bytes_of("110 10 000")
+}
+
+test "padding latches to a mode that has an end code" {
+  expect Scheme(labels()).encode_to_fit("a", [32]).bytes
+    == bytes_of("11011 00001 11111 1100100 11111 00000")
+}
+
+test "with no end code anywhere, padding is latches all the way" {
+  scheme = Scheme(letters_and_figures())
+  encoded = scheme.encode_to_fit("b", [13])
+  expect encoded.bytes == bytes_of("01 11 010 11 010 11 01")
+  expect scheme.decode(encoded.bytes) == "b"
 }
 
 test "padding gets to an end code that the first latches never lead to" {
