@@ -111,15 +111,4 @@ pub proof fn replace_bytes(bytes: [u8], start: Int, others: [u8]) {
     bits_of(bytes[..start] + others + bytes[end..])
       == bits_of(bytes)[..8 * start] + bits_of(others) + bits_of(bytes)[8 * end..]
   }
-
-  if 0 <= start and end <= bytes.size {
-    join_bytes(bytes[..start], bytes[start..])
-    join_bytes(bytes[..start], others)
-  }
-}
-
-proof fn join_bytes(first: [u8], second: [u8]) {
-  claim bits_of(first + second) == bits_of(first) + bits_of(second)
-
-  if second.size > 0 { join_bytes(first, second[..second.size - 1]) }
 }

@@ -13,11 +13,7 @@ pub fn write(tables: [Table], text: [Char], path: [Step]) -> List<Bool> {
   claim result == path_encoding(tables, text, path)
 
   var out = List<Bool>()
-  for i, step in path {
-    invariant out == path_encoding(tables, text, path[..i])
-
-    put_step(edit out, tables, text, step)
-  }
+  for step in path { put_step(edit out, tables, text, step) }
 
   out
 }
