@@ -199,6 +199,9 @@ fn Input.finish_character(edit self, first_byte: u8, room: Int) -> Char fails Da
       and @rest == (old @rest)[8 * (result.utf8_size() - 1)..]
   }
 
+  // A character of one byte is quicker without the list.
+  if first_byte < 0x80 { return Char(first_byte) }
+
   var bytes = List<u8>(), byte = first_byte
   loop {
     // The earlier bytes begin a character, and reading on from here ends as reading it all does.

@@ -54,7 +54,10 @@ fn put_group(edit out: List<Bool>, table: Table, group: [Char]) {
   claim never panics
   claim out == old out + group_encoding(table, group)
 
-  if table.is_utf8 { return out.append(bits.from_bytes(utf8.to_bytes(group[0]))) }
+  if table.is_utf8 {
+    for byte in utf8.to_bytes(group[0]) { bits.put(edit out, byte, 8) }
+    return
+  }
 
   proof groups.reads_back(table, group)
   bits.put(edit out, groups.to_number(table, group), group_width(table, group.size))
