@@ -1,5 +1,7 @@
 // The bytes of a character in UTF-8.
 
+import ./code_points
+
 // The most bytes in one character.
 pub const max_bytes = 4
 
@@ -41,7 +43,7 @@ pub fn finished(bytes: [u8]) -> Char? {
 pub spec fn bytes_of(character: Char) -> [u8] {
   claim result.size == character.utf8_size()
 
-  utf8_of(Int(u32(character)))
+  utf8_of(code_points.of_character(character))
 }
 
 pub spec fn byte_count(characters: [Char]) -> Int {
